@@ -1,0 +1,29 @@
+// A short way to write stops in tests. "Br" is Bells under red, and the other seals are b for blue,
+// y for gold and g for green. A dot stands for a half that's missing.
+import ./book { Book }
+import ./mark { Mark }
+import ./town { Office, Seal, SealCount, Stop }
+
+pub fn mark(word: Str) -> Mark {
+  Mark {
+    office: Office.all.first_where(office => word.starts_with(office.initial)),
+    seal: "rbyg".bytes.find(word[1]).map(at => Seal.all[at]),
+  }
+}
+
+pub fn stop(word: Str) -> Stop { mark(word).stop() else panic("{word} isn't a whole stop") }
+
+pub fn marks(words: Str) -> List<Mark> { words.words().list().map(word => mark(word)) }
+
+pub fn stops(words: Str) -> List<Stop> { words.words().list().map(word => stop(word)) }
+
+// Reads rules such as "Ar>Bb Bb>C.".
+pub fn book_of(seal_count: SealCount, rules: Str) -> Book {
+  var book = Book(seal_count)
+  for rule in rules.words() {
+    (from, some(to)) = rule.cut('>') else panic("{rule} isn't a rule")
+    expect book.write(stop(from), mark(to))
+  }
+
+  book
+}
