@@ -56,3 +56,13 @@ pub fn Book.stops(self) -> List<Stop> {
 
 // The stops whose rules are still to be written, in whole or in part.
 pub fn Book.unfinished(self) -> List<Stop> { @stops().filter(stop => @next(stop) is none) }
+
+// Whether a letter could go straight from one stop to the other, however the blanks are filled.
+pub fn Book.permits(self, from: Stop, to: Stop) -> Bool {
+  from.office.is_beside(to.office) and Int(to.seal) < @seal_count and @rule(from).allows(to)
+}
+
+// Whether this book says all that the other does, and perhaps more.
+pub spec fn Book.extends(self, other: Book) -> Bool {
+  @seal_count == other.seal_count and every stop: Stop { @rule(stop).extends(other.rule(stop)) }
+}

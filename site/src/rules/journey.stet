@@ -57,12 +57,6 @@ pub fn send(book: Book, letter: Letter) -> Journey {
   }
 }
 
-// The position of the stop that comes after this one, on a journey with this many stops.
-pub fn Fate.position_after(self, position: Size, stop_count: Size) -> Size? {
-  if position < stop_count - 1 { return position + 1 }
-  if self is :circling(back_to) { back_to } else { none }
-}
-
 // Where the letter is after so many hops, if it's still in the tubes or has only just stopped. This
 // follows the rules one by one, and knows nothing about repeats.
 pub spec fn whereabouts(book: Book, letter: Letter, hops: Int) -> Stop? {

@@ -21,6 +21,9 @@ pub fn Mark.extends(self, other: Mark) -> Bool {
   (other.office is none or other.office == @office) and (other.seal is none or other.seal == @seal)
 }
 
+// Whether both could be about the same stop.
+pub fn Mark.agrees_with(self, other: Mark) -> Bool { @filled_from(other).extends(other) }
+
 // This mark, with any half that it lacks taken from the other.
 pub fn Mark.filled_from(self, other: Mark) -> Mark {
   Mark {

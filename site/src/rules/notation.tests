@@ -1,7 +1,9 @@
 // A short way to write stops in tests. "Br" is Bells under red, and the other seals are b for blue,
 // y for gold and g for green. A dot stands for a half that's missing.
 import ./book { Book }
+import ./journey { Fate, Letter }
 import ./mark { Mark }
+import ./slip { Slip }
 import ./town { Office, Seal, SealCount, Stop }
 
 pub fn mark(word: Str) -> Mark {
@@ -26,4 +28,8 @@ pub fn book_of(seal_count: SealCount, rules: Str) -> Book {
   }
 
   book
+}
+
+pub fn slip_of(words: Str, to: Office, fate: Fate = :delivered) -> Slip {
+  Slip { letter: Letter { start: stop(words[..2]), to }, marks: marks(words), fate }
 }

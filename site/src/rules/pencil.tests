@@ -1,0 +1,45 @@
+import ./notation { book_of, marks, slip_of, stop }
+
+const to_fog = slip_of("Ar .. C. .. Fb", :fog)
+
+test "rules fill in the missing stops, as far as they go" {
+  workings = work_through(to_fog, book_of(2, "Ar>Bb Bb>.r"))
+  expect workings == Workings { marks: marks("Ar Bb Cr .. Fb"), verdict: :open }
+}
+
+test "the pencil starts again from a whole stop after a gap" {
+  workings = work_through(slip_of("Ar .. Cb .. Ib", :ink), book_of(2, "Cb>F."))
+  expect workings.marks == marks("Ar .. Cb F. Ib")
+}
+
+test "a slip is explained once its letter arrives as it says" {
+  slip = slip_of("Ar .. E. Fb", :fog)
+  expect work_through(slip, book_of(2, "Ar>Db Db>Er Er>F.")).verdict == :open
+  expect work_through(slip, book_of(2, "Ar>Db Db>Er Er>Fb")).verdict == :explained
+}
+
+test "a wrong office or a wrong final seal contradicts the slip" {
+  expect work_through(to_fog, book_of(2, "Ar>Bb Bb>E.")).verdict
+    == :contradicted(:wrong_turn(stop("Bb"), 2))
+  expect work_through(slip_of("Ar Bb", :bells), book_of(2, "Ar>Br")).verdict
+    == :contradicted(:wrong_turn(stop("Ar"), 1))
+}
+
+test "a letter may not arrive early, or circle when it was delivered" {
+  expect work_through(slip_of("Ar .. .. Db", :delays), book_of(2, "Ar>D.")).verdict
+    == :contradicted(:early_delivery(1))
+  expect work_through(slip_of("Ar .. .. Db", :delays), book_of(2, "Ar>Bb Bb>Ar")).verdict
+    == :contradicted(:early_repeat(2, 0))
+}
+
+test "a complaint is explained only if the loop closes where it says" {
+  slip = slip_of("Ar B. E. D. ..", :ink, fate: :circling(1))
+  expect work_through(slip, book_of(2, "Ar>Bb Bb>Er Er>Dr Dr>Eb Eb>Bb")).verdict == :explained
+  expect work_through(slip, book_of(2, "Ar>Bb Bb>Er Er>Dr Dr>Eb Eb>Br")).verdict
+    == :contradicted(:wrong_turn(stop("Eb"), 1))
+}
+
+test "the end of a loop fills in its start, and what follows that" {
+  slip = slip_of("Ar B. E. D. Eb", :ink, fate: :circling(1))
+  expect work_through(slip, book_of(2, "Eb>Bb Bb>Er")).marks == marks("Ar Bb Er D. Eb")
+}
