@@ -59,7 +59,7 @@ pub fn Book.unfinished(self) -> List<Stop> { @stops().filter(stop => @next(stop)
 
 // Whether a letter could go straight from one stop to the other, however the blanks are filled.
 pub fn Book.permits(self, from: Stop, to: Stop) -> Bool {
-  from.office.is_beside(to.office) and Int(to.seal) < @seal_count and @rule(from).allows(to)
+  from.office.is_beside(to.office) and @rule(from).allows(to)
 }
 
 // Whether this book says all that the other does, and perhaps more.

@@ -5,7 +5,7 @@ import ./town { Stop }
 
 // The record of one letter, with a mark for each stop. If the letter circled, it's a complaint.
 pub data Slip { letter: Letter, marks: List<Mark>, fate: Fate }
-  where marks.size >= 1 and fate != :held and stays_within(fate, marks.size)
+  where marks.size >= 2 and fate != :held and stays_within(fate, marks.size)
 
 fn stays_within(fate: Fate, stop_count: Size) -> Bool {
   if fate is :circling(back_to) { back_to < stop_count } else { true }
@@ -52,7 +52,8 @@ pub spec fn Slip.could_be(self, stops: [Stop], book: Book) -> Bool {
     }
   }
 
-  are_all_different and are_all_passed_on
+  are_all_in_use = every stop in stops { Int(stop.seal) < book.seal_count }
+  are_all_different and are_all_in_use and are_all_passed_on
 }
 
 // However a book is filled in to explain a slip, the letter's stops are ones that `could_be`
