@@ -24,7 +24,7 @@ pub fn book_of(seal_count: SealCount, rules: Str) -> Book {
   var book = Book(seal_count)
   for rule in rules.words() {
     (from, some(to)) = rule.cut('>') else panic("{rule} isn't a rule")
-    expect book.write(stop(from), mark(to))
+    if not book.write(stop(from), mark(to)) { panic("{rule} is not lawful") }
   }
 
   book
