@@ -33,3 +33,12 @@ pub fn book_of(seal_count: SealCount, rules: Str) -> Book {
 pub fn slip_of(words: Str, to: Office, fate: Fate = :delivered) -> Slip {
   Slip { letter: Letter { start: stop(words[..2]), to }, marks: marks(words), fate }
 }
+
+pub fn spelled(written: [Mark]) -> Text {
+  written
+    .map(mark => {
+      seal = mark.seal.map(seal => ["r", "b", "y", "g"][Int(seal)])
+      "{mark.office?.initial else "."}{seal else "."}"
+    })
+    .join(" ")
+}

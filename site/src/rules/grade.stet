@@ -1,0 +1,18 @@
+import ./town { SealCount }
+
+// How hard a case is. `smudging` is the percentage of the possible smudges that the setter tries,
+// and `max_gap` is how many stops in a row may be missing altogether.
+pub table Grade | title: Str | seal_count: SealCount | printed_rules: Size | deliveries: Size
+    | complaints: Size | max_stops: Size | smudging: Size | max_gap: Size {
+  junior    | "Junior Clerk"        | 2 | 4 | 4 | 1 | 6 | 40  | 1
+  senior    | "Senior Clerk"        | 3 | 5 | 6 | 1 | 7 | 40  | 1
+  registrar | "Registrar"           | 3 | 4 | 5 | 2 | 8 | 80  | 2
+  secretary | "Permanent Secretary" | 4 | 5 | 7 | 3 | 8 | 100 | 2
+}
+
+pub const cases_per_grade = 250
+
+pub type CaseNumber = Int where 1 <= it <= cases_per_grade
+
+// Names a case. The same grade and number always give the same puzzle.
+pub data Docket { grade: Grade, number: CaseNumber }
