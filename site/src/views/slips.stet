@@ -1,0 +1,64 @@
+import ../rules/pencil { Workings }
+import ../rules/slip { Slip }
+import ../state/desk
+import ./postmark { Postmark }
+import ./words { describe_clash }
+
+pub view Slips() {
+  live explained = desk.workings.count(workings => workings.verdict is :explained)
+
+  <section class="slips" aria-labelledby="slips-title">
+    <header class="panel-heading">
+      <h2 id="slips-title">"Tracking slips"</h2>
+      <p id="explained">"{@explained} of {desk.workings.size} explained"</p>
+    </header>
+    for index, slip in desk.puzzle.slips key index {
+      workings = desk.workings.get(index) else continue
+      <SlipCard number={index + 1} slip={slip} workings={workings}/>
+    }
+  </section>
+}
+
+view SlipCard(number: Int, slip: Slip, workings: Workings) {
+  <article id="slip-{number}" class="slip" class.complaint={slip.fate is :circling(_)}>
+    <header>
+      <h3>
+        <span class="serial">"No. {number}"</span>
+        if slip.fate is :delivered {
+          " Delivered to {slip.letter.to.title}"
+        } else {
+          " Never reached {slip.letter.to.title}!"
+        }
+      </h3>
+      match workings.verdict {
+        :open => {}
+        :explained => <span class="rubber-stamp approved">"Explained"</span>
+        :contradicted(_) => <span class="rubber-stamp refused">"Disputed"</span>
+      }
+    </header>
+    <Route slip={slip} workings={workings}/>
+    if workings.verdict is :contradicted(clash) {
+      <p class="clash">{describe_clash(clash, slip)}</p>
+    }
+  </article>
+}
+
+view Route(slip: Slip, workings: Workings) {
+  <div class="route">
+    for position, recorded in slip.marks key position {
+      known = workings.marks.get(position) else continue
+      <div class="stop">
+        <Postmark number={position + 1} recorded={recorded} known={known}/>
+      </div>
+    }
+    if slip.fate is :circling(back_to) {
+      <p
+        class="loop"
+        style.grid-column-start={back_to + 1}
+        style.grid-column-end={slip.marks.size + 1}
+      >
+        <span>"back to stop {back_to + 1}, forever"</span>
+      </p>
+    }
+  </div>
+}

@@ -1,0 +1,20 @@
+// The page's sentences about marks and slips.
+import ../rules/mark { Mark }
+import ../rules/pencil { Clash }
+import ../rules/slip { Slip }
+
+pub fn describe_mark(mark: Mark) -> Text {
+  if mark.is_blank() { return "missing" }
+  "{mark.office?.title else "somewhere"} under {mark.seal?.name else "some seal"}"
+}
+
+pub fn describe_clash(clash: Clash, slip: Slip) -> Text {
+  match clash {
+    :wrong_turn(from, position) =>
+      "Your book sends it on from {from.text()} in a way that doesn't fit stop {position + 1}."
+    :early_delivery(position) =>
+      "Your book has it delivered to {slip.letter.to.title} at stop {position + 1}."
+    :early_repeat(position, earlier) =>
+      "Your book has stop {position + 1} repeat stop {earlier + 1}, so it would circle from there."
+  }
+}
