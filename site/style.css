@@ -30,7 +30,10 @@
   --font-written: "Segoe Print", "Bradley Hand", "Chalkboard SE", var(--font-sans);
 }
 
+html { background: var(--desk) }
+
 body {
+  min-height: 100dvh;
   color: var(--ink);
   background: radial-gradient(ellipse at 50% 20%, #2b5049, var(--desk) 55%, var(--desk-shade)) fixed;
   font-variant-numeric: lining-nums;
@@ -43,7 +46,12 @@ body {
 .wax-green { --wax: #2c8a55; --wax-shade: #175532; --wax-emblem: #dff7e6 }
 .wax-unknown { --wax: #9b917d; --wax-shade: #6f6655 }
 
+.panel { display: grid; align-content: start; gap: 0.6rem; min-width: 0 }
+
+.paper { border-radius: 4px; background: var(--paper); box-shadow: var(--lift) }
+
 .panel-heading {
+  color: var(--on-desk);
   display: flex;
   align-items: baseline;
   justify-content: space-between;

@@ -1,3 +1,4 @@
+import ./views/rule_book { RuleBook }
 import ./views/slips { Slips }
 
 view Page() {
@@ -7,6 +8,7 @@ view Page() {
     </header>
     <main>
       <Slips/>
+      <RuleBook/>
     </main>
   </div>
 }

@@ -15,6 +15,8 @@
 }
 
 .lost { border-style: dashed; background: #fffdf540 }
+.postmark:enabled:hover { border-color: var(--ink); background: #fff }
+.postmark.selected, .postmark.selected:hover { background: var(--highlighter); box-shadow: 0 0 0 1.5px var(--ink) }
 
 .position { position: absolute; top: 1px; left: 2px; color: var(--ink-soft); font: 0.58rem/1 var(--font-typed) }
 .initial { font: 700 1.25rem/1.1 var(--font-typed) }

@@ -1,14 +1,18 @@
 import ../rules/mark { Mark }
+import ../state/desk
 import ./wax { Wax }
 import ./words { describe_mark }
 
-// One stop on a journey. `recorded` is what the Post Office wrote, and `known` adds the pencil.
-pub view Postmark(number: Int, recorded: Mark, known: Mark, ...button) {
+// One stop on a journey. `recorded` is what the Post Office wrote, and `known` adds the pencil. A
+// stop that's known in full opens its rule.
+pub view Postmark(number: Int, recorded: Mark, known: Mark) {
   <button
     class="postmark plain"
     class.lost={recorded.is_blank()}
     aria-label="Stop {number}: {describe_mark(known)}"
-    ...
+    class.selected={known.stop() is not none and known.stop() == desk.selected}
+    disabled={known.stop() is none}
+    on.click={desk.select(known.stop())}
   >
     <span class="position">"{number}"</span>
     <span

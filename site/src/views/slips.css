@@ -1,6 +1,3 @@
-.slips { display: grid; align-content: start; gap: 0.6rem }
-.slips > header { color: var(--on-desk) }
-
 .slip {
   --slip-paper: var(--manila);
   padding: 0.35rem 0.7rem 0.6rem 1rem;

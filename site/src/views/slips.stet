@@ -7,7 +7,7 @@ import ./words { describe_clash }
 pub view Slips() {
   live explained = desk.workings.count(workings => workings.verdict is :explained)
 
-  <section class="slips" aria-labelledby="slips-title">
+  <section class="panel" aria-labelledby="slips-title">
     <header class="panel-heading">
       <h2 id="slips-title">"Tracking slips"</h2>
       <p id="explained">"{@explained} of {desk.workings.size} explained"</p>

@@ -1,5 +1,5 @@
 import test_tabs { css, open_tab }
-import ../reading { stops_on_slip }
+import ../playing { stops_on_slip, write_rules }
 
 with test_tabs
 
@@ -29,4 +29,33 @@ test "a slip shows its gaps, with what the printed rules add in pencil" {
   expect tab.texts(css("#slip-3 .initial")) == ["F", "I", "F", "?", "?", "?"]
   expect tab.texts(css("#slip-3 .pencilled:not(.unknown)")) == ["I"]
   expect tab.count(css("#slip-3 .wax-red")) == 3 and tab.count(css("#slip-3 .inferred")) == 1
+}
+
+test "a slip is stamped when the book explains it, or disputes it" {
+  tab = open_tab("/")
+  write_rules(tab, "Gb>Dr Dr>Eb Eb>Fr")
+  expect tab.texts(css("#slip-2 .rubber-stamp")) == ["Explained"]
+  expect tab.texts(css("#explained")) == ["1 of 5 explained"]
+  tab.click("Reseal in blue")
+  expect tab.texts(css("#slip-2 .rubber-stamp")) == ["Disputed"]
+  expect tab.texts(css(".clash"))
+    == ["Your book sends it on from Etiquette under blue in a way that doesn't fit stop 4."]
+  expect tab.texts(css("#explained")) == ["0 of 5 explained"]
+}
+
+test "a dispute says when a letter would arrive early, or circle" {
+  tab = open_tab("/")
+  write_rules(tab, "Fb>C.")
+  expect tab.texts(css("#slip-3 .clash")) == ["Your book has it delivered to Clocks at stop 4."]
+  write_rules(tab, "Hb>Gr")
+  expect tab.texts(css("#slip-4 .clash"))
+    == ["Your book has stop 3 repeat stop 1, so it would circle from there."]
+}
+
+test "a whole stop opens its rule, and lights up wherever else it appears" {
+  tab = open_tab("/")
+  expect tab.is_disabled(css("#slip-1 .stop:nth-child(2) .postmark"))
+  tab.click("Stop 1: Anchors under red")
+  expect tab.is_visible("When Anchors gets a red seal…")
+  expect tab.count(css(".postmark.selected")) == 2 and tab.count(css("#slip-5 .selected")) == 1
 }

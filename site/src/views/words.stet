@@ -1,7 +1,8 @@
-// The page's sentences about marks and slips.
+// The page's sentences about marks, rules and slips.
 import ../rules/mark { Mark }
 import ../rules/pencil { Clash }
 import ../rules/slip { Slip }
+import ../rules/town { Office, Stop }
 
 pub fn describe_mark(mark: Mark) -> Text {
   if mark.is_blank() { return "missing" }
@@ -17,4 +18,15 @@ pub fn describe_clash(clash: Clash, slip: Slip) -> Text {
     :early_repeat(position, earlier) =>
       "Your book has stop {position + 1} repeat stop {earlier + 1}, so it would circle from there."
   }
+}
+
+pub fn describe_rule(stop: Stop, rule: Mark) -> Text {
+  if rule.is_blank() { "{stop.text()}: blank" } else { "{stop.text()}: to {describe_mark(rule)}" }
+}
+
+// Points the way to a neighboring office on the map.
+pub fn arrow(from: Office, to: Office) -> Str {
+  if to.row < from.row { return "↑" }
+  if to.row > from.row { return "↓" }
+  if to.column < from.column { "←" } else { "→" }
 }

@@ -1,0 +1,44 @@
+.editor {
+  display: grid;
+  gap: 0.4rem;
+  padding: 0.45rem 0.7rem 0.7rem;
+  border-top: 4px solid var(--highlighter);
+
+  header { display: flex; align-items: center; gap: 0.35rem }
+  h3 { flex: 1; margin: 0; font-size: 1rem }
+}
+
+.choices {
+  --wax-size: 1.3rem;
+  display: flex;
+  align-items: center;
+  gap: 0.3rem;
+
+  > span { flex: 0 0 4.4rem; color: var(--ink-soft); font-size: 0.92rem; font-style: italic; white-space: nowrap }
+
+  button {
+    flex: 1 1 auto;
+    gap: 0.2rem;
+    min-width: 0;
+    min-height: 2.4rem;
+    padding: 0 0.2rem;
+    border: 1px solid #a8966c;
+    background: #fffdf5;
+    font-size: 0.92rem;
+
+    &:enabled:hover { border-color: var(--pen) }
+    &[aria-pressed="true"] { border-color: var(--pen); color: var(--pen); background: #dfe7fb; box-shadow: inset 0 0 0 1px var(--pen); opacity: 1 }
+  }
+}
+
+.arrow { font-size: 0.8rem; opacity: 0.75 }
+
+.prompt {
+  margin: 0;
+  padding: 1rem 1.25rem;
+  border: 1px dashed #ffffff50;
+  border-radius: 4px;
+  color: var(--on-desk);
+  font-style: italic;
+  text-align: center;
+}

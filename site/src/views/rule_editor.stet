@@ -1,0 +1,69 @@
+import icons { Icon }
+import ../rules/town { Stop }
+import ../state/desk
+import ./wax { Wax }
+import ./words { arrow }
+
+pub view RuleEditor() {
+  if desk.selected is some(stop) {
+    <section class="editor paper" aria-label="The open rule">
+      <header>
+        <Wax seal={stop.seal}/>
+        <h3>"When {stop.office.title} gets a {stop.seal.name} seal…"</h3>
+        if desk.is_printed(stop) {
+          <span class="rubber-stamp">"Printed"</span>
+        } else {
+          <button
+            class="ghost small"
+            disabled={desk.book.rule(stop).is_blank()}
+            on.click={desk.erase()}
+          >
+            <Icon name={icons.eraser}/>"Erase"
+          </button>
+        }
+        <button class="ghost small icon" aria-label="Close the rule" on.click={desk.select(none)}>
+          <Icon name={icons.x}/>
+        </button>
+      </header>
+      <Choices stop={stop}/>
+    </section>
+  } else {
+    <p class="prompt">
+      "Pick a blank in the book, or a whole stop on a slip, and write where that letter goes next."
+    </p>
+  }
+}
+
+// Pressing a choice a second time takes it back.
+view Choices(stop: Stop) {
+  live rule = desk.book.rule(stop)
+
+  <div class="choices" role="group" aria-labelledby="send-to">
+    <span id="send-to">"send it to"</span>
+    for office in stop.office.neighbors() {
+      <button
+        aria-label="Send to {office.title}"
+        aria-pressed={@rule.office == office}
+        disabled={desk.is_printed(stop)}
+        on.click={desk.write_office(if @rule.office == office { none } else { office })}
+      >
+        <span class="arrow">{arrow(stop.office, office)}</span>
+        {office.title}
+      </button>
+    }
+  </div>
+  <div class="choices" role="group" aria-labelledby="reseal-in">
+    <span id="reseal-in">"resealed in"</span>
+    for seal in desk.book.seals() {
+      <button
+        aria-label="Reseal in {seal.name}"
+        aria-pressed={@rule.seal == seal}
+        disabled={desk.is_printed(stop)}
+        on.click={desk.write_seal(if @rule.seal == seal { none } else { seal })}
+      >
+        <Wax seal={seal}/>
+        {seal.title}
+      </button>
+    }
+  </div>
+}
