@@ -1,5 +1,6 @@
 import ./views/rule_book { RuleBook }
 import ./views/slips { Slips }
+import ./views/town { Town }
 
 view Page() {
   <div class="desk light">
@@ -9,6 +10,7 @@ view Page() {
     <main>
       <Slips/>
       <RuleBook/>
+      <Town/>
     </main>
   </div>
 }

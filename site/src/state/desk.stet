@@ -21,6 +21,16 @@ pub fn is_printed(stop: Stop) -> Bool { not @puzzle.printed.rule(stop).is_blank(
 
 pub fn select(stop: Stop?) { @selected = stop }
 
+// Opens the office's first unfinished rule, or its next rule if one is open already.
+pub fn select_in(office: Office) {
+  if @selected is some(stop) and stop.office == office {
+    @selected = Stop { office, seal: Seal.all[(Int(stop.seal) + 1) % @book.seal_count] }
+  } else {
+    @selected = @book.unfinished().first_where(stop => stop.office == office)
+      else Stop { office, seal: :red }
+  }
+}
+
 pub fn write(stop: Stop, rule: Mark) {
   if is_printed(stop) or not is_lawful(@book.seal_count, stop, rule) { return }
   @entries = with_rule(@entries, stop, rule)

@@ -1,6 +1,7 @@
 .book {
   --wax-size: 1.4rem;
   padding: 0.2rem 0.6rem 0.6rem 0.8rem;
+  overflow: hidden;
   border-left: 9px solid #6d231e;
 
   :global(div:has(> table)) { border: 0; border-radius: 0; background: none; box-shadow: none }

@@ -4,8 +4,9 @@
   padding: 0.45rem 0.7rem 0.7rem;
   border-top: 4px solid var(--highlighter);
 
-  header { display: flex; align-items: center; gap: 0.35rem }
-  h3 { flex: 1; margin: 0; font-size: 1rem }
+  header { display: flex; align-items: center; gap: 0.25rem }
+  header button { padding-inline: 0.3rem }
+  h3 { flex: 1; margin: 0; font-size: 0.95rem; text-wrap: wrap }
 }
 
 .choices {

@@ -1,0 +1,21 @@
+svg { display: block; width: 100%; user-select: none }
+
+.tube { stroke: var(--brass-dark); stroke-width: 12 }
+.tube-shine { stroke: #ecd18f; stroke-width: 8 }
+
+.ministry { cursor: pointer }
+.plot { fill: #fffaeb; stroke: #b9a676; stroke-width: 1.5; transition: fill 0.15s }
+.ministry:hover .plot { stroke: var(--ink) }
+.ministry.selected .plot { fill: #fff0ae; stroke: var(--ink); stroke-width: 2 }
+
+text { fill: var(--ink); font-size: 16px; text-anchor: middle }
+.initial { font-size: 19px; font-weight: 700 }
+
+.arrow { animation: appear 0.3s; transition: opacity 0.2s }
+.tail, .head { fill: var(--wax) }
+.halo { stroke: none; stroke-width: 15; stroke-linecap: round }
+.arrow.selected .halo { stroke: var(--highlighter) }
+
+@keyframes appear {
+  from { opacity: 0 }
+}

@@ -1,0 +1,82 @@
+// The town, with an arrow beside a tube for each rule that says where it sends its letters.
+import ../rules/book { Book }
+import ../rules/town { Office, Stop }
+import ../state/desk
+import ./buildings { Building }
+
+const spacing = 166
+const margin = 62
+const lane_width = 9
+
+fn center_x(office: Office) -> Int { margin + spacing * office.column }
+
+fn center_y(office: Office) -> Int { margin + spacing * office.row }
+
+pub view TownMap() {
+  <svg id="map" viewBox="0 0 456 456" role="group" aria-label="A map of the nine ministries">
+    <Tubes/>
+    for stop in desk.book.stops() key "{stop.text()}" { <RuleArrow stop={stop}/> }
+    for office in Office.all { <Ministry office={office}/> }
+  </svg>
+}
+
+view Tubes() {
+  for from in Office.all {
+    for to in from.neighbors() if Int(from) < Int(to) {
+      path = "M{center_x(from)} {center_y(from)}L{center_x(to)} {center_y(to)}"
+      <path class="tube" d={path}/>
+      <path class="tube-shine" d={path}/>
+    }
+  }
+}
+
+view Ministry(office: Office) {
+  <g
+    id="ministry-{office.name}"
+    class="ministry"
+    class.selected={desk.selected?.office == office}
+    transform="translate({center_x(office)} {center_y(office)})"
+    on.click={desk.select_in(office)}
+  >
+    <rect class="plot" x="-49" y="-51" width="98" height="102" rx="12"/>
+    <g transform="translate(0 -1)"><Building office={office}/></g>
+    <text y="43"><tspan class="initial">{office.initial}</tspan>{office.title[1..]}</text>
+  </g>
+}
+
+// Arrows keep to the right of their tube, and those that go the same way take a lane each.
+fn lane(book: Book, stop: Stop) -> Int {
+  book.seals().count(
+    seal => Int(seal) < Int(stop.seal)
+      and book.rule(Stop { ..stop, seal }).office == book.rule(stop).office
+  )
+}
+
+fn heading(from: Office, to: Office) -> Int {
+  if to.row == from.row {
+    return if to.column > from.column { 0 } else { 180 }
+  }
+
+  if to.row > from.row { 90 } else { 270 }
+}
+
+// The tail has the color of the seal that the office reads, and the head that of the new one.
+view RuleArrow(stop: Stop) {
+  rule = desk.book.rule(stop)
+  to = rule.office else return
+  offset = 13 + lane_width * lane(desk.book, stop)
+
+  <g
+    id="arrow-{stop.office.name}-{stop.seal.name}"
+    class="arrow"
+    class.selected={desk.selected == stop}
+    transform="translate({center_x(stop.office)} {center_y(stop.office)}) rotate({heading(stop.office, to)}) translate(0 {offset})"
+  >
+    <path class="halo" d="M56 0H108"/>
+    <path class="tail wax-{stop.seal.name}" d="M52 -2.2H82V2.2H52Z"/>
+    <path
+      class="head wax-{rule.seal?.name else "unknown"}"
+      d="M82 -2.2H102V-5.5L114 0 102 5.5V2.2H82Z"
+    />
+  </g>
+}
