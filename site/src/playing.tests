@@ -1,6 +1,7 @@
 // Plays the page and reads it back, for the page tests.
 import test_tabs { BrowserTab, css }
 import ./rules/notation { mark, stop }
+import ./rules/town { Office }
 
 pub fn stops_on_slip(tab: BrowserTab, number: Int) -> List<Text> {
   List.filled_by(
@@ -23,6 +24,13 @@ pub fn write_rules(tab: BrowserTab, rules: Str) {
     if mark(to).office is some(office) { tab.click("Send to {office.title}") }
     if mark(to).seal is some(seal) { tab.click("Reseal in {seal.name}") }
   }
+}
+
+pub fn send_test_letter(tab: BrowserTab, from: Str, to: Office) {
+  tab.type("From", stop(from).office.title)
+  tab.type("Seal", stop(from).seal.title)
+  tab.type("To", to.title)
+  tab.click("Send a test letter")
 }
 
 fn label_of(tab: BrowserTab, selector: Str) -> Text {

@@ -7,6 +7,7 @@
   box-shadow: 0 2px 6px #0005;
 
   > header { display: flex; align-items: center; gap: 0.5rem; min-height: 1.9rem; margin-bottom: 0.15rem }
+  > header button { margin-right: -0.35rem; padding-inline: 0.35rem; color: var(--ink-soft) }
   h3 { flex: 1; margin: 0; font: 700 0.88rem/1.2 var(--font-typed); letter-spacing: -0.02em }
 }
 

@@ -1,6 +1,8 @@
+import icons { Icon }
 import ../rules/pencil { Workings }
 import ../rules/slip { Slip }
 import ../state/desk
+import ../state/post
 import ./postmark { Postmark }
 import ./words { describe_clash }
 
@@ -35,6 +37,17 @@ view SlipCard(number: Int, slip: Slip, workings: Workings) {
         :explained => <span class="rubber-stamp approved">"Explained"</span>
         :contradicted(_) => <span class="rubber-stamp refused">"Disputed"</span>
       }
+      <button
+        class="ghost small"
+        aria-label="Test the letter on slip {number}"
+        on.click={
+          post.dispatch(slip.letter)
+          Window.scroll_into_view("map")
+        }
+      >
+        <Icon name={icons.send}/>
+        "Test"
+      </button>
     </header>
     <Route slip={slip} workings={workings}/>
     if workings.verdict is :contradicted(clash) {

@@ -16,6 +16,19 @@ text { fill: var(--ink); font-size: 16px; text-anchor: middle }
 .halo { stroke: none; stroke-width: 15; stroke-linecap: round }
 .arrow.selected .halo { stroke: var(--highlighter) }
 
+.arrow.faded:not(.selected) { opacity: 0.22 }
+.ministry.addressee .plot { stroke: var(--refused); stroke-width: 3; stroke-dasharray: 9 5 }
+
+.envelope {
+  filter: drop-shadow(0 3px 3px #0007);
+  pointer-events: none;
+  transition: translate 0.5s ease-in-out;
+  animation: appear 0.3s;
+
+  rect { fill: #fff; stroke: var(--ink); stroke-width: 1.4 }
+  .flap { fill: none; stroke: var(--ink-soft); stroke-width: 1.1 }
+}
+
 @keyframes appear {
   from { opacity: 0 }
 }

@@ -2,7 +2,9 @@
 import ../rules/book { Book }
 import ../rules/town { Office, Stop }
 import ../state/desk
+import ../state/post
 import ./buildings { Building }
+import ./wax { WaxShape }
 
 const spacing = 166
 const margin = 62
@@ -17,6 +19,7 @@ pub view TownMap() {
     <Tubes/>
     for stop in desk.book.stops() key "{stop.text()}" { <RuleArrow stop={stop}/> }
     for office in Office.all { <Ministry office={office}/> }
+    if post.trail.get(post.position) is some(stop) { <Envelope key={post.postings} stop={stop}/> }
   </svg>
 }
 
@@ -35,6 +38,7 @@ view Ministry(office: Office) {
     id="ministry-{office.name}"
     class="ministry"
     class.selected={desk.selected?.office == office}
+    class.addressee={post.letter?.to == office}
     transform="translate({center_x(office)} {center_y(office)})"
     on.click={desk.select_in(office)}
   >
@@ -70,6 +74,7 @@ view RuleArrow(stop: Stop) {
     id="arrow-{stop.office.name}-{stop.seal.name}"
     class="arrow"
     class.selected={desk.selected == stop}
+    class.faded={post.letter is not none and not post.rules_used.has(stop)}
     transform="translate({center_x(stop.office)} {center_y(stop.office)}) rotate({heading(stop.office, to)}) translate(0 {offset})"
   >
     <path class="halo" d="M56 0H108"/>
@@ -78,5 +83,15 @@ view RuleArrow(stop: Stop) {
       class="head wax-{rule.seal?.name else "unknown"}"
       d="M82 -2.2H102V-5.5L114 0 102 5.5V2.2H82Z"
     />
+  </g>
+}
+
+view Envelope(stop: Stop) {
+  <g class="envelope" style.translate="{center_x(stop.office)}px {center_y(stop.office)}px">
+    <g transform="translate(0 6) rotate(-7)">
+      <rect x="-27" y="-18" width="54" height="36" rx="3"/>
+      <path class="flap" d="M-26 17-7 0M26 17 7 0M-26-17 0 5 26-17"/>
+      <g transform="translate(0 2)"><WaxShape seal={stop.seal}/></g>
+    </g>
   </g>
 }

@@ -1,4 +1,5 @@
 // The page's sentences about marks, rules and slips.
+import ../rules/journey { Fate }
 import ../rules/mark { Mark }
 import ../rules/pencil { Clash }
 import ../rules/slip { Slip }
@@ -29,4 +30,13 @@ pub fn arrow(from: Office, to: Office) -> Str {
   if to.row < from.row { return "↑" }
   if to.row > from.row { return "↓" }
   if to.column < from.column { "←" } else { "→" }
+}
+
+pub fn describe_fate(fate: Fate, stops: [Stop]) -> Text {
+  last = stops.last() else return ""
+  match fate {
+    :delivered => "Delivered to {last.text()}, after {(stops.size - 1).with_noun("hop", "hops")}."
+    :circling(back_to) => "Back at {stops[back_to].text()}, so it will circle forever."
+    :held => "Held at {last.text()}. Write that rule, and it will carry on."
+  }
 }

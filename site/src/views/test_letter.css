@@ -1,0 +1,11 @@
+.counter { display: grid; gap: 0.55rem; padding: 0.45rem 0.7rem 0.7rem }
+
+form { display: grid; grid-template-columns: 1.3fr 1fr 1.3fr auto; align-items: end; gap: 0.35rem; max-width: none }
+label { gap: 0.1rem; min-width: 0; color: var(--ink-soft); font-size: 0.88rem; font-style: italic; font-weight: 400 }
+select { min-width: 0; padding-inline: 0.4rem 1.6rem; background-color: #fffdf5; font-style: normal }
+form button { align-self: end; padding-inline: 0.6rem }
+
+#trail { display: grid; grid-template-columns: repeat(auto-fill, minmax(2.3rem, 1fr)); gap: 0.3rem }
+
+.report { display: flex; align-items: center; gap: 0.5rem }
+#fate { flex: 1; margin: 0; line-height: 1.25 }

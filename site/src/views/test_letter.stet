@@ -1,0 +1,68 @@
+import icons { Icon }
+import ../rules/journey { Letter }
+import ../rules/mark { Mark }
+import ../rules/town { Office, Seal, Stop }
+import ../state/desk
+import ../state/post
+import ./postmark { Postmark }
+import ./words { describe_fate }
+
+pub view TestLetter() {
+  <section class="counter paper" aria-label="Test letter">
+    <LetterForm/>
+    if post.letter is some(letter) { <Tracking letter={letter}/> }
+  </section>
+}
+
+view LetterForm() {
+  var from = Office.anchors
+  var seal = Seal.red
+  var to = Office.ink
+
+  // A letter can also be sent from its slip.
+  task follow_letter {
+    restart on post.postings
+
+    letter = post.letter else return
+    (@from, @seal, @to) = (letter.start.office, letter.start.seal, letter.to)
+  }
+
+  <form on.submit={post.dispatch(Letter { start: Stop { office: @from, seal: @seal }, to: @to })}>
+    <OfficeField label="From" office={edit @from}/>
+    <label>
+      "Seal"
+      <select value={edit @seal}>
+        for choice in desk.book.seals() { <option value={choice.name}>{choice.title}</option> }
+      </select>
+    </label>
+    <OfficeField label="To" office={edit @to}/>
+    <button class="primary" aria-label="Send a test letter"><Icon name={icons.send}/>"Test"</button>
+  </form>
+}
+
+view OfficeField(label: Str, edit office: Office) {
+  <label>
+    {label}
+    <select value={edit @office}>
+      for choice in Office.all { <option value={choice.name}>{choice.title}</option> }
+    </select>
+  </label>
+}
+
+view Tracking(letter: Letter) {
+  <div id="trail">
+    for position, stop in post.trail key position {
+      <Postmark number={position + 1} recorded={Mark.of(stop)} known={Mark.of(stop)}/>
+    }
+  </div>
+  <div class="report">
+    <p id="fate" role="status">
+      if post.fate is some(fate) {
+        {describe_fate(fate, post.trail)}
+      } else {
+        "On its way to {letter.to.title}…"
+      }
+    </p>
+    <button class="small" on.click={post.recall()}>"Recall"</button>
+  </div>
+}
