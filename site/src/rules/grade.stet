@@ -16,3 +16,19 @@ pub type CaseNumber = Int where 1 <= it <= cases_per_grade
 
 // Names a case. The same grade and number always give the same puzzle.
 pub data Docket { grade: Grade, number: CaseNumber }
+
+// Such as "junior-1", which is how a case is named in an address and in storage.
+pub fn Docket.code(self) -> Text { "{@grade.name}-{@number}" }
+
+pub fn Docket.from_code(code: Str) -> Docket? {
+  (grade, some(number)) = code.cut('-') else return none
+  Docket { grade: try Grade.from_name(grade), number: try CaseNumber.of(try number.to_int()) }
+}
+
+pub fn Docket.title(self) -> Text { "{@grade.title}, case {@number}" }
+
+test "a docket's code reads back" (docket: Docket) {
+  expect Docket.from_code(docket.code()) == docket
+}
+
+expect Docket.from_code(each("", "junior", "junior-0", "junior-251", "janitor-1")) is none

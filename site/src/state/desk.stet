@@ -1,21 +1,48 @@
 // The case that's open on the desk, and the player's work on it.
+import router
+import widgets/toasts
 import ../rules/book { is_lawful }
-import ../rules/entries { Entry, fill_in, with_rule }
+import ../rules/entries { fill_in, with_rule }
 import ../rules/grade { Docket }
 import ../rules/mark { Mark }
 import ../rules/pencil { work_through }
 import ../rules/setter { set_puzzle }
 import ../rules/town { Office, Seal, Stop }
+import ./archive { CaseFile }
 
-pub var docket = Docket { grade: :junior, number: 1 }
-var entries = List<Entry>()
+const first_docket = Docket { grade: :junior, number: 1 }
+
+live requested = Docket.from_code(router.query("case") else "")
+pub live docket = @requested else archive.last_docket else first_docket
+pub live file = archive.file_for(@docket)
 
 // The stop whose rule is open for writing.
 pub var selected: Stop? = none
 
 pub live puzzle = set_puzzle(@docket)
-pub live book = fill_in(@puzzle.printed, @entries)
+pub live book = fill_in(@puzzle.printed, @file.entries)
 pub live workings = @puzzle.slips.map(slip => work_through(slip, @book))
+
+// The address always names the case, so that it can be shared, and so that another tab can't change
+// it.
+task name_case {
+  run while @requested is none
+
+  if router.query("case") is not none {
+    toasts.show("There's no such case, so here is {@docket.title()}.")
+  }
+
+  router.replace(address_of(@docket))
+}
+
+task open_case {
+  restart on @docket
+
+  @selected = none
+  archive.remember(@docket)
+}
+
+pub fn address_of(wanted: Docket) -> Href { "?case={wanted.code()}" }
 
 pub fn is_printed(stop: Stop) -> Bool { not @puzzle.printed.rule(stop).is_blank() }
 
@@ -33,7 +60,7 @@ pub fn select_in(office: Office) {
 
 pub fn write(stop: Stop, rule: Mark) {
   if is_printed(stop) or not is_lawful(@book.seal_count, stop, rule) { return }
-  @entries = with_rule(@entries, stop, rule)
+  archive.save(@docket, CaseFile { ..@file, entries: with_rule(@file.entries, stop, rule) })
 }
 
 pub fn write_office(office: Office?) {

@@ -38,6 +38,12 @@ pub fn recall() {
   @fate = none
 }
 
+task clear_for_new_case {
+  restart on desk.docket
+
+  recall()
+}
+
 // When a rule changes, the letter goes back only as far as it must. So one that's held carries on
 // as soon as its rule is written.
 task carry {

@@ -9,7 +9,7 @@ import ./words { describe_fate }
 
 pub view TestLetter() {
   <section class="counter paper" aria-label="Test letter">
-    <LetterForm/>
+    <LetterForm key={desk.docket.code()}/>
     if post.letter is some(letter) { <Tracking letter={letter}/> }
   </section>
 }

@@ -1,0 +1,65 @@
+import test_tabs { css, open_blank_tab, open_tab, wait }
+import ../playing { rule_in_book, write_rules }
+
+with test_tabs
+
+test "the address names the case, and work on it outlasts a reload" {
+  tab = open_tab("/")
+  expect tab.address() == "/?case=junior-1"
+  write_rules(tab, "Ar>Bb Dr>E.")
+  tab.reload()
+  expect rule_in_book(tab, "Ar") == "Anchors under red: to Bells under blue"
+  expect rule_in_book(tab, "Dr") == "Delays under red: to Etiquette under some seal"
+}
+
+test "each case has its own work, and the page comes back to the last one" {
+  tab = open_tab("/")
+  write_rules(tab, "Ar>Bb")
+  tab.visit("/?case=secretary-2")
+  expect tab.count(css(".slip")) == 10 and tab.count(css(".rule")) == 36
+  expect rule_in_book(tab, "Ar") == "Anchors under red: blank"
+  tab.visit("/")
+  expect tab.texts(css("#docket")) == ["Permanent Secretary, case 2"]
+  expect tab.address() == "/?case=secretary-2"
+}
+
+test "an address that names no real case is explained" {
+  tab = open_tab("/?case=junior-9000")
+  expect tab.is_visible("There's no such case, so here is Junior Clerk, case 1.")
+  expect tab.address() == "/?case=junior-1"
+}
+
+test "two tabs share their work, and each stays on its own case" {
+  (first, second) = (open_tab("/"), open_tab("/"))
+  third = open_tab("/?case=senior-1")
+  write_rules(first, "Ar>B.")
+  write_rules(third, "Cr>Bb")
+  write_rules(second, "Ar>.b")
+  wait(1s)
+  expect rule_in_book(first, "Ar") == "Anchors under red: to Bells under blue"
+  expect rule_in_book(third, "Cr") == "Clocks under red: to Bells under blue"
+  expect first.texts(css("#docket")) == ["Junior Clerk, case 1"]
+}
+
+test "saved entries that break the rules are left out" {
+  tab = open_blank_tab()
+  tab.store(
+    :local,
+    "nine-ministries.files",
+    `{"files":{"junior-1":{"entries":[`
+      + `{"stop":{"office":"anchors","seal":"red"},"rule":{"office":"ink"}},`
+      + `{"stop":{"office":"clocks","seal":"red"},"rule":{"office":"bells"}},`
+      + `{"stop":{"office":"hats","seal":"red"},"rule":{"office":"ink"}}]}}}`,
+  )
+  tab.visit("/")
+  expect rule_in_book(tab, "Ar") == "Anchors under red: blank"
+  expect rule_in_book(tab, "Cr") == "Clocks under red: to Fog under red"
+  expect rule_in_book(tab, "Hr") == "Hats under red: to Ink under some seal"
+}
+
+test "a case can still be played when nothing can be saved" {
+  tab = open_tab("/")
+  tab.set_storage_full(true)
+  write_rules(tab, "Ar>Bb Dr>Eb")
+  expect tab.texts(css("#written")) == ["2 of 14 rules written"]
+}
