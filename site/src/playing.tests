@@ -3,6 +3,10 @@ import test_tabs { BrowserTab, css }
 import ./rules/notation { mark, stop }
 import ./rules/town { Office }
 
+// The first case's solution, but for the rule "Ib>Hr".
+pub const all_but_one_rule =
+  "Ar>Bb Ab>Db Br>Ab Bb>Cb Dr>Eb Db>Ar Eb>Fr Fb>Ib Gr>Hb Gb>Dr Hr>Er Hb>Ib Ir>Fb"
+
 pub fn stops_on_slip(tab: BrowserTab, number: Int) -> List<Text> {
   List.filled_by(
     tab.count(css("#slip-{number} .postmark")),

@@ -57,6 +57,15 @@ pub fn send(book: Book, letter: Letter) -> Journey {
   }
 }
 
+// Where the letter is after this many hops. It's none before it's posted, and after it has stopped.
+pub fn Journey.stop_after(self, hops: Int) -> Stop? {
+  if @fate is :circling(back_to) and hops >= @stops.size {
+    return @stops.get(back_to + (hops - back_to) % (@stops.size - back_to))
+  }
+
+  @stops.get(hops)
+}
+
 // Where the letter is after so many hops, if it's still in the tubes or has only just stopped. This
 // follows the rules one by one, and knows nothing about repeats.
 pub spec fn whereabouts(book: Book, letter: Letter, hops: Int) -> Stop? {
@@ -93,4 +102,20 @@ proof fn follows_its_stops(book: Book, letter: Letter, journey: Journey, hops: I
   }
 
   if hops > 0 { follows_its_stops(book, letter, journey, hops - 1) }
+}
+
+// A letter has only one journey through a book.
+pub proof fn journey_is_unique(journey: Journey, book: Book, letter: Letter) {
+  require is_journey(journey, book, letter)
+  claim journey == send(book, letter)
+
+  spec sent = send(book, letter)
+  prove every i in 0..min(journey.stops.size, sent.stops.size) {
+    journey.stops[i] == sent.stops[i]
+  } by {
+    follows_its_stops(book, letter, journey, i)
+    follows_its_stops(book, letter, sent, i)
+  }
+
+  prove journey.stops.size == sent.stops.size
 }

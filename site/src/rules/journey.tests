@@ -15,6 +15,7 @@ test "an office may see a letter twice, under different seals" {
 test "a letter circles once it repeats an office with the same seal" {
   journey = send(book_of(2, "Ar>Br Br>Eb Eb>Db Db>Er Er>Br"), to_fog)
   expect journey == Journey { stops: stops("Ar Br Eb Db Er"), fate: :circling(1) }
+  expect [4, 5, 6, 9].filter_map(hops => journey.stop_after(hops)) == stops("Er Br Eb Br")
 }
 
 test "a letter is held where a rule is only half written" {

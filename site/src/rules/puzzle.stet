@@ -1,7 +1,7 @@
 import ./book { Book }
 import ./deduction { deduce, explains_all }
 import ./journey { send }
-import ./slip { Slip }
+import ./slip { Slip, explanations_last }
 import ./town { Stop }
 
 // `printed` has the few entries that the player is given.
@@ -45,4 +45,19 @@ pub fn certify(printed: Book, slips: [Slip]) -> Puzzle? {
   }
 
   Puzzle { printed, slips, solution }
+}
+
+// The player wins by explaining every slip, and that's the same as finding the solution.
+pub fn Puzzle.is_solved_by(self, book: Book) -> Bool {
+  claim if book.extends(@printed) {
+    result == every stop: Stop { book.rule(stop) == @solution.rule(stop) }
+  }
+
+  prove every slip in @slips {
+    if book.extends(@solution) { slip.is_explained_by(book) }
+  } by {
+    explanations_last(slip, @solution, book)
+  }
+
+  @slips.all(slip => slip.is_explained_by(book))
 }

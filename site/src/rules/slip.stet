@@ -1,5 +1,5 @@
 import ./book { Book }
-import ./journey { Fate, Journey, Letter, send }
+import ./journey { Fate, Journey, Letter, journey_is_unique, send }
 import ./mark { Mark }
 import ./town { Stop }
 
@@ -61,4 +61,12 @@ pub spec fn Slip.could_be(self, stops: [Stop], book: Book) -> Bool {
 pub proof fn explanations_are_possible(slip: Slip, book: Book, filled: Book) {
   require filled.extends(book) and slip.is_explained_by(filled)
   claim slip.could_be(send(filled, slip.letter).stops, book)
+}
+
+// Writing more rules never spoils an explanation.
+pub proof fn explanations_last(slip: Slip, book: Book, fuller: Book) {
+  require fuller.extends(book) and slip.is_explained_by(book)
+  claim slip.is_explained_by(fuller)
+
+  journey_is_unique(send(book, slip.letter), fuller, slip.letter)
 }

@@ -2,9 +2,10 @@
 import json { Json }
 import storage
 import ../rules/entries { Entry }
-import ../rules/grade { Docket }
+import ../rules/grade { Docket, Grade, cases_per_grade }
 
-pub data CaseFile { entries: List<Entry> = [] }
+// A case stays closed once it has been solved, even if its book is changed afterward.
+pub data CaseFile { entries: List<Entry> = [], is_closed: Bool = false }
 
 // The files are kept by their dockets' codes.
 data Archive { files: Map<Text, CaseFile> = Map() }
@@ -23,4 +24,13 @@ pub fn file_for(docket: Docket) -> CaseFile {
 
 pub fn save(docket: Docket, file: CaseFile) {
   @archive.change(it => it.files[docket.code()] = copy file)
+}
+
+pub fn first_unclosed(grade: Grade) -> Docket? {
+  for number in 1..=cases_per_grade {
+    docket = Docket { grade, number }
+    if not file_for(docket).is_closed { return docket }
+  }
+
+  none
 }

@@ -2,7 +2,7 @@
 import router
 import widgets/toasts
 import ../rules/book { is_lawful }
-import ../rules/entries { fill_in, with_rule }
+import ../rules/entries { Entry, fill_in, with_rule }
 import ../rules/grade { Docket }
 import ../rules/mark { Mark }
 import ../rules/pencil { work_through }
@@ -21,6 +21,7 @@ pub var selected: Stop? = none
 
 pub live puzzle = set_puzzle(@docket)
 pub live book = fill_in(@puzzle.printed, @file.entries)
+pub live is_solved = @puzzle.is_solved_by(@book)
 pub live workings = @puzzle.slips.map(slip => work_through(slip, @book))
 
 // The address always names the case, so that it can be shared, and so that another tab can't change
@@ -60,7 +61,16 @@ pub fn select_in(office: Office) {
 
 pub fn write(stop: Stop, rule: Mark) {
   if is_printed(stop) or not is_lawful(@book.seal_count, stop, rule) { return }
-  archive.save(@docket, CaseFile { ..@file, entries: with_rule(@file.entries, stop, rule) })
+  save_entries(with_rule(@file.entries, stop, rule))
+}
+
+fn save_entries(entries: List<Entry>) {
+  solves_it = @puzzle.is_solved_by(fill_in(@puzzle.printed, entries))
+  archive.save(@docket, CaseFile { ..@file, entries, is_closed: @file.is_closed or solves_it })
+  if solves_it {
+    @selected = none
+    Window.focus("certificate")
+  }
 }
 
 pub fn write_office(office: Office?) {

@@ -2,6 +2,7 @@ import fields
 import extra/data_table
 import ../rules/town { Office, Seal, Stop }
 import ../state/desk
+import ./certificate { Certificate }
 import ./rule_editor { RuleEditor }
 import ./wax { Wax }
 import ./words { arrow, describe_rule }
@@ -42,6 +43,7 @@ pub view RuleBook() {
       </data_table.Table>
     </div>
     <RuleEditor/>
+    if desk.is_solved { <Certificate/> }
   </section>
 }
 

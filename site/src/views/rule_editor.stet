@@ -27,7 +27,7 @@ pub view RuleEditor() {
       </header>
       <Choices stop={stop}/>
     </section>
-  } else {
+  } else if not desk.is_solved {
     <p class="prompt">
       "Pick a blank in the book, or a whole stop on a slip, and write where that letter goes next."
     </p>

@@ -3,7 +3,8 @@ svg { display: block; width: 100%; user-select: none }
 .tube { stroke: var(--brass-dark); stroke-width: 12 }
 .tube-shine { stroke: #ecd18f; stroke-width: 8 }
 
-.ministry { cursor: pointer }
+.ministry { cursor: pointer; outline: none }
+.ministry:focus-visible .plot { stroke: var(--pen); stroke-width: 4 }
 .plot { fill: #fffaeb; stroke: #b9a676; stroke-width: 1.5; transition: fill 0.15s }
 .ministry:hover .plot { stroke: var(--ink) }
 .ministry.selected .plot { fill: #fff0ae; stroke: var(--ink); stroke-width: 2 }

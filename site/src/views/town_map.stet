@@ -1,5 +1,6 @@
 // The town, with an arrow beside a tube for each rule that says where it sends its letters.
 import ../rules/book { Book }
+import ../rules/journey { send }
 import ../rules/town { Office, Stop }
 import ../state/desk
 import ../state/post
@@ -9,6 +10,7 @@ import ./wax { WaxShape }
 const spacing = 166
 const margin = 62
 const lane_width = 9
+const parade_hops = 24
 
 fn center_x(office: Office) -> Int { margin + spacing * office.column }
 
@@ -20,6 +22,7 @@ pub view TownMap() {
     for stop in desk.book.stops() key "{stop.text()}" { <RuleArrow stop={stop}/> }
     for office in Office.all { <Ministry office={office}/> }
     if post.trail.get(post.position) is some(stop) { <Envelope key={post.postings} stop={stop}/> }
+    if desk.is_solved and post.letter is none { <Parade/> }
   </svg>
 }
 
@@ -40,7 +43,12 @@ view Ministry(office: Office) {
     class.selected={desk.selected?.office == office}
     class.addressee={post.letter?.to == office}
     transform="translate({center_x(office)} {center_y(office)})"
+    role="button"
+    tabindex="0"
+    aria-label="Ministry of {office.title}"
     on.click={desk.select_in(office)}
+    on.keydown.enter={desk.select_in(office)}
+    on.keydown.space.prevent={desk.select_in(office)}
   >
     <rect class="plot" x="-49" y="-51" width="98" height="102" rx="12"/>
     <g transform="translate(0 -1)"><Building office={office}/></g>
@@ -93,5 +101,27 @@ view Envelope(stop: Stop) {
       <path class="flap" d="M-26 17-7 0M26 17 7 0M-26-17 0 5 26-17"/>
       <g transform="translate(0 2)"><WaxShape seal={stop.seal}/></g>
     </g>
+  </g>
+}
+
+// Once the case is solved, the letters from all the slips go round together for a while.
+view Parade() {
+  var hops = 0
+
+  task march {
+    while @hops < parade_hops {
+      await sleep(post.hop_time)
+      @hops += 1
+    }
+  }
+
+  <g class="parade">
+    for index, slip in desk.puzzle.slips key index {
+      // They set off one after another.
+      if @hops < parade_hops
+          and send(desk.book, slip.letter).stop_after(@hops - index) is some(stop) {
+        <Envelope stop={stop}/>
+      }
+    }
   </g>
 }

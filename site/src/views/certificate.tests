@@ -1,0 +1,43 @@
+import test_tabs { css, open_tab, wait }
+import ../playing { all_but_one_rule, rule_in_book, write_rules }
+
+with test_tabs
+
+test "only the right book closes the case" {
+  tab = open_tab("/")
+  write_rules(tab, "{all_but_one_rule} Ib>Hb")
+  expect tab.texts(css("#written")) == ["14 of 14 rules written"]
+  expect tab.texts(css("#explained")) == ["3 of 5 explained"]
+  expect not tab.is_visible("Case closed")
+  tab.click("Reseal in red")
+  expect tab.texts(css("#explained")) == ["5 of 5 explained"]
+  expect tab.is_visible("Case closed") and tab.is_focused(css("#certificate"))
+  tab.reload()
+  expect tab.is_visible("Case closed")
+}
+
+test "the letters parade for a while, and then the town is quiet" {
+  tab = open_tab("/")
+  write_rules(tab, "{all_but_one_rule} Ib>Hr")
+  wait(3s)
+  expect tab.count(css(".parade .envelope")) == 5
+  wait(10s)
+  expect tab.count(css(".parade .envelope")) == 1
+  wait(10s)
+  expect tab.count(css(".envelope")) == 0
+}
+
+test "the next case starts with a clear desk" {
+  tab = open_tab("/")
+  write_rules(tab, "{all_but_one_rule} Ib>Hr")
+  tab.click("Test the letter on slip 3")
+  tab.click("Stop 1: Gardens under blue")
+  expect tab.attribute("Try Senior Clerk", "href") == "?case=senior-1"
+  tab.click("On to case 2")
+  expect tab.texts(css("#docket")) == ["Junior Clerk, case 2"]
+  expect tab.texts(css("#written")) == ["0 of 14 rules written"]
+  expect tab.count(css(".envelope, .editor, #trail, #certificate")) == 0
+  tab.back()
+  expect tab.is_visible("Case closed")
+  expect rule_in_book(tab, "Ib") == "Ink under blue: to Hats under red"
+}
