@@ -1,6 +1,6 @@
 .desk { max-width: 98rem; margin: 0 auto; color: var(--ink); background: none }
 
-.masthead { padding: 0.7rem 1.25rem; color: var(--on-desk) }
+.masthead { display: flex; align-items: center; justify-content: space-between; gap: 1rem; padding: 0.7rem 1.25rem; color: var(--on-desk) }
 h1 { margin: 0; font-size: 1.6rem }
 
 main {

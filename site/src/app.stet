@@ -2,6 +2,7 @@ import widgets/toasts
 import ./state/desk
 import ./views/rule_book { RuleBook }
 import ./views/slips { Slips }
+import ./views/toolbar { Toolbar }
 import ./views/town { Town }
 
 view Page() {
@@ -10,6 +11,7 @@ view Page() {
     <header class="masthead">
       <h1>"Through Nine Ministries"</h1>
       <p id="docket">{desk.docket.title()}</p>
+      <Toolbar/>
     </header>
     <main>
       <Slips/>

@@ -5,7 +5,7 @@ import ../rules/entries { Entry }
 import ../rules/grade { Docket, Grade, cases_per_grade }
 
 // A case stays closed once it has been solved, even if its book is changed afterward.
-pub data CaseFile { entries: List<Entry> = [], is_closed: Bool = false }
+pub data CaseFile { entries: List<Entry> = [], hints_taken: Size = 0, is_closed: Bool = false }
 
 // The files are kept by their dockets' codes.
 data Archive { files: Map<Text, CaseFile> = Map() }

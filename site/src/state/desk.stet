@@ -87,3 +87,7 @@ pub fn erase() {
   stop = @selected else return
   write(stop, Mark {})
 }
+
+pub fn count_hint() {
+  archive.save(@docket, CaseFile { ..@file, hints_taken: @file.hints_taken + 1 })
+}

@@ -9,5 +9,6 @@
 
   h3 { margin: 0; border: 4px double; color: var(--approved); font-size: 1.5rem; animation-duration: 0.45s }
   p { margin: 0; line-height: 1.3 }
+  #hints-taken { color: var(--ink-soft); font-style: italic }
   .row { --gap: 0.4rem; justify-content: center }
 }

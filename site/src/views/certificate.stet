@@ -11,6 +11,13 @@ pub view Certificate() {
     <p>
       "Every slip is explained, and no other book would do. The Postmaster General is said to have nodded."
     </p>
+    <p id="hints-taken">
+      if desk.file.hints_taken == 0 {
+        "Solved without a single hint."
+      } else {
+        "Solved with {desk.file.hints_taken.with_noun("hint", "hints")}."
+      }
+    </p>
     <div class="row">
       if archive.first_unclosed(@grade) is some(next) {
         <a class="button primary" href={desk.address_of(next)}>

@@ -12,6 +12,7 @@ test "only the right book closes the case" {
   tab.click("Reseal in red")
   expect tab.texts(css("#explained")) == ["5 of 5 explained"]
   expect tab.is_visible("Case closed") and tab.is_focused(css("#certificate"))
+  expect tab.is_visible("Solved without a single hint.") and tab.is_disabled("Hint")
   tab.reload()
   expect tab.is_visible("Case closed")
 }

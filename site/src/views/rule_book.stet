@@ -2,7 +2,9 @@ import fields
 import extra/data_table
 import ../rules/town { Office, Seal, Stop }
 import ../state/desk
+import ../state/hints
 import ./certificate { Certificate }
+import ./memo { MistakeMemo }
 import ./rule_editor { RuleEditor }
 import ./wax { Wax }
 import ./words { arrow, describe_rule }
@@ -42,6 +44,7 @@ pub view RuleBook() {
         }
       </data_table.Table>
     </div>
+    if hints.hint is some(:mistake(stop)) { <MistakeMemo stop={stop}/> }
     <RuleEditor/>
     if desk.is_solved { <Certificate/> }
   </section>

@@ -2,7 +2,9 @@ import icons { Icon }
 import ../rules/pencil { Workings }
 import ../rules/slip { Slip }
 import ../state/desk
+import ../state/hints
 import ../state/post
+import ./memo { LeadMemo }
 import ./postmark { Postmark }
 import ./words { describe_clash }
 
@@ -52,6 +54,9 @@ view SlipCard(number: Int, slip: Slip, workings: Workings) {
     <Route slip={slip} workings={workings}/>
     if workings.verdict is :contradicted(clash) {
       <p class="clash">{describe_clash(clash, slip)}</p>
+    }
+    if hints.hint is some(:lead(lead)) and lead.slip == number - 1 {
+      <LeadMemo lead={lead} slip={slip}/>
     }
   </article>
 }

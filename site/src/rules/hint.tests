@@ -1,0 +1,31 @@
+import ./grade { Docket }
+import ./notation { mark, stop }
+import ./setter { set_puzzle }
+
+// The player begins with some of the right answers, which may have been lucky guesses.
+test "hints alone finish any case" (docket: Docket, head_start: List<(Stop, Bool)>) {
+  set_time_limit(2m)
+  puzzle = set_puzzle(docket)
+  var book = copy puzzle.printed
+  for (known, is_office) in head_start {
+    answer = puzzle.solution.rule(known)
+    half = if is_office { Mark { office: answer.office } } else { Mark { seal: answer.seal } }
+    book.write(known, book.rule(known).filled_from(half))
+  }
+
+  while next_hint(puzzle, book) is some(hint) {
+    :lead(lead) = hint else panic("a right rule was called a mistake")
+    before = book.rule(lead.finding.stop)
+    expect not before.extends(lead.finding.rule)
+    book.write(lead.finding.stop, before.filled_from(lead.finding.rule))
+  }
+
+  expect book == puzzle.solution
+}
+
+test "a wrong half is pointed out before anything else" {
+  puzzle = set_puzzle(Docket { grade: :junior, number: 1 })
+  var book = copy puzzle.printed
+  book.write(stop("Ib"), mark(each("F.", ".b", "Hb")))
+  expect next_hint(puzzle, book) == some(:mistake(stop("Ib")))
+}

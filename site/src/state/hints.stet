@@ -1,0 +1,42 @@
+// A hint first says where to look, and gives the answer only if it's asked for again.
+import ../rules/hint { Hint, next_hint }
+import ../rules/mark { Mark }
+import ./desk
+
+pub var hint: Hint? = none
+pub var is_spelled_out = false
+
+pub fn ask() {
+  if @hint is none {
+    @hint = next_hint(desk.puzzle, desk.book) else return
+    desk.count_hint()
+  } else {
+    @is_spelled_out = true
+  }
+
+  if @hint is some(:mistake(stop)) { desk.select(stop) }
+  if @hint is some(:lead(lead)) and @is_spelled_out { desk.select(lead.finding.stop) }
+  Window.scroll_into_view("memo")
+}
+
+pub fn follow() {
+  match @hint else return {
+    :mistake(stop) => desk.write(stop, Mark {})
+    :lead(lead) => {
+      stop = lead.finding.stop
+      desk.write(stop, desk.book.rule(stop).filled_from(lead.finding.rule))
+    }
+  }
+}
+
+pub fn dismiss() {
+  @hint = none
+  @is_spelled_out = false
+}
+
+// A hint is only good for the book that it was given about.
+task expire {
+  restart on desk.docket, desk.book
+
+  dismiss()
+}

@@ -1,0 +1,18 @@
+.toolbar { display: flex; align-items: center; gap: 0.3rem }
+
+button {
+  border: 1px solid #ffffff30;
+  color: var(--on-desk);
+  background: #ffffff0d;
+
+  &:enabled:hover { background: #ffffff26 }
+  &:focus-visible { outline: 2px solid var(--highlighter) }
+}
+
+.brass {
+  border-color: var(--brass-dark);
+  color: var(--ink);
+  background: linear-gradient(#ecd18f, var(--brass));
+
+  &:enabled:hover { background: #f3dca0 }
+}
