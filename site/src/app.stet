@@ -1,5 +1,8 @@
+import widgets/dialog
 import widgets/toasts
+import widgets/tooltips
 import ./state/desk
+import ./state/keys
 import ./views/rule_book { RuleBook }
 import ./views/slips { Slips }
 import ./views/toolbar { Toolbar }
@@ -7,7 +10,7 @@ import ./views/town { Town }
 
 view Page() {
   <title>"{desk.docket.title()} · Through Nine Ministries"</title>
-  <div class="desk light">
+  <div class="desk light" on.keydown={keys.press(event)}>
     <header class="masthead">
       <h1>"Through Nine Ministries"</h1>
       <p id="docket">{desk.docket.title()}</p>
@@ -18,6 +21,8 @@ view Page() {
       <RuleBook/>
       <Town/>
     </main>
+    <dialog.ConfirmDialog/>
     <toasts.ToastList/>
+    <tooltips.Tooltips/>
   </div>
 }

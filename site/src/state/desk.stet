@@ -1,5 +1,6 @@
 // The case that's open on the desk, and the player's work on it.
 import router
+import extra/undo { History }
 import widgets/toasts
 import ../rules/book { is_lawful }
 import ../rules/entries { Entry, fill_in, with_rule }
@@ -18,6 +19,10 @@ pub live file = archive.file_for(@docket)
 
 // The stop whose rule is open for writing.
 pub var selected: Stop? = none
+
+var history = History<List<Entry>>.new()
+pub live can_undo = @history.can_undo()
+pub live can_redo = @history.can_redo()
 
 pub live puzzle = set_puzzle(@docket)
 pub live book = fill_in(@puzzle.printed, @file.entries)
@@ -43,6 +48,13 @@ task open_case {
   archive.remember(@docket)
 }
 
+// Undo must never put back another case's entries, or erase what another tab has written.
+task forget_history {
+  restart on @docket, archive.outside_changes
+
+  @history.clear()
+}
+
 pub fn address_of(wanted: Docket) -> Href { "?case={wanted.code()}" }
 
 pub fn is_printed(stop: Stop) -> Bool { not @puzzle.printed.rule(stop).is_blank() }
@@ -61,7 +73,24 @@ pub fn select_in(office: Office) {
 
 pub fn write(stop: Stop, rule: Mark) {
   if is_printed(stop) or not is_lawful(@book.seal_count, stop, rule) { return }
+  if rule == @book.rule(stop) { return }
+  @history.record(@file.entries)
   save_entries(with_rule(@file.entries, stop, rule))
+}
+
+pub fn start_over() {
+  @history.record(@file.entries)
+  save_entries([])
+}
+
+pub fn undo() {
+  var entries = copy @file.entries
+  if @history.undo(edit entries) { save_entries(entries) }
+}
+
+pub fn redo() {
+  var entries = copy @file.entries
+  if @history.redo(edit entries) { save_entries(entries) }
 }
 
 fn save_entries(entries: List<Entry>) {

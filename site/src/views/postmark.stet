@@ -11,6 +11,7 @@ pub view Postmark(number: Int, recorded: Mark, known: Mark) {
     class.lost={recorded.is_blank()}
     aria-label="Stop {number}: {describe_mark(known)}"
     class.selected={known.stop() is not none and known.stop() == desk.selected}
+    tabindex="-1"
     disabled={known.stop() is none}
     on.click={desk.select(known.stop())}
   >

@@ -14,6 +14,9 @@ Row is fields.Fields
 
 const rows = Office.all.map(ministry => Row { ministry })
 
+// Tab stops at just one cell, and the arrow keys reach the rest.
+const first_cell = Stop { office: :anchors, seal: :red }
+
 pub view RuleBook() {
   live blanks = desk.puzzle.printed.unfinished().size
   live columns = [data_table.column("ministry", "Ministry", sortable: false)]
@@ -59,6 +62,7 @@ view RuleCell(stop: Stop) {
     class.printed={desk.is_printed(stop)}
     aria-label={describe_rule(stop, @rule)}
     aria-pressed={desk.selected == stop}
+    tabindex={if stop == (desk.selected else first_cell) { 0 } else { -1 }}
     on.click={desk.select(stop)}
   >
     if not @rule.is_blank() {

@@ -1,12 +1,54 @@
 import icons { Icon }
+import widgets/dialog
 import ../state/desk
 import ../state/hints
 
 pub view Toolbar() {
   <div class="toolbar">
+    <button
+      class="icon"
+      aria-label="Undo"
+      data-tip="Undo"
+      disabled={not desk.can_undo}
+      on.click={desk.undo()}
+    >
+      <Icon name={icons.undo_2}/>
+    </button>
+    <button
+      class="icon"
+      aria-label="Redo"
+      data-tip="Redo"
+      disabled={not desk.can_redo}
+      on.click={desk.redo()}
+    >
+      <Icon name={icons.redo_2}/>
+    </button>
+    <button
+      class="icon"
+      aria-label="Start over"
+      data-tip="Start over"
+      disabled={desk.file.entries.is_empty()}
+      on.click={start_over()}
+    >
+      <Icon name={icons.shredder}/>
+    </button>
     <button class="brass" disabled={desk.is_solved} on.click={hints.ask()}>
       <Icon name={icons.lightbulb}/>
       "Hint"
     </button>
   </div>
+}
+
+action start_over() {
+  skip if running
+
+  docket = desk.docket
+  is_sure = await dialog.confirm(
+    "Shred your rules for this case?",
+    accept: "Shred them",
+    is_destructive: true,
+  )
+
+  // The browser's Back button can change the case while the question is up.
+  if is_sure and desk.docket == docket { desk.start_over() }
 }

@@ -1,0 +1,46 @@
+import test_tabs { css, open_tab }
+import ../playing { cell, rule_in_book }
+
+with test_tabs
+
+test "rules are written with initials and numbers, and the arrows move through the book" {
+  tab = open_tab("/")
+  tab.click(cell("Ar"))
+  for key in ["b", "2", "right", "right", "down", "e", "3", "1"] { tab.press(key) }
+  expect rule_in_book(tab, "Ar") == "Anchors under red: to Bells under blue"
+  expect rule_in_book(tab, "Bb") == "Bells under blue: to Etiquette under red"
+  expect tab.is_focused(cell("Bb"))
+  tab.press("backspace")
+  expect rule_in_book(tab, "Bb") == "Bells under blue: blank"
+  tab.press("Control+z")
+  expect rule_in_book(tab, "Bb") == "Bells under blue: to Etiquette under red"
+  tab.press("escape")
+  tab.press("a")
+  expect rule_in_book(tab, "Bb") == "Bells under blue: to Etiquette under red"
+}
+
+test "keys can't name a distant office, or change a printed rule" {
+  tab = open_tab("/")
+  tab.click(cell("Ar"))
+  tab.press("i")
+  expect tab.is_visible("No tube runs from Anchors to Ink.")
+  tab.click(cell("Cr"))
+  for key in ["b", "2", "delete"] { tab.press(key) }
+  expect rule_in_book(tab, "Cr") == "Clocks under red: to Fog under red"
+  expect tab.is_disabled("Undo")
+}
+
+test "keys that are pressed in the test letter's form don't write rules" {
+  tab = open_tab("/")
+  tab.click(cell("Ar"))
+  tab.press_in("From", "b")
+  tab.press_in("From", "down")
+  expect rule_in_book(tab, "Ar") == "Anchors under red: blank"
+  expect tab.is_visible("When Anchors gets a red seal…")
+}
+
+test "a question mark asks for a hint" {
+  tab = open_tab("/")
+  tab.press("?")
+  expect tab.count(css("#memo")) == 1
+}

@@ -1,0 +1,41 @@
+import test_tabs { css, open_tab, wait }
+import ../playing { all_but_one_rule, rule_in_book, write_rules }
+
+with test_tabs
+
+test "Undo and Redo go a half rule at a time" {
+  tab = open_tab("/")
+  expect tab.is_disabled("Undo") and tab.is_disabled("Redo") and tab.is_disabled("Start over")
+  write_rules(tab, "Ar>Bb")
+  tab.click("Undo")
+  expect rule_in_book(tab, "Ar") == "Anchors under red: to Bells under some seal"
+  tab.click("Undo")
+  expect rule_in_book(tab, "Ar") == "Anchors under red: blank" and tab.is_disabled("Undo")
+  tab.click("Redo")
+  expect rule_in_book(tab, "Ar") == "Anchors under red: to Bells under some seal"
+}
+
+test "starting over asks first, and can be undone" {
+  tab = open_tab("/")
+  write_rules(tab, "Ar>Bb Dr>Eb")
+  tab.click("Start over")
+  tab.click("Cancel")
+  expect tab.texts(css("#written")) == ["2 of 14 rules written"]
+  tab.click("Start over")
+  tab.click("Shred them")
+  expect tab.texts(css("#written")) == ["0 of 14 rules written"]
+  tab.click("Undo")
+  expect tab.texts(css("#written")) == ["2 of 14 rules written"]
+}
+
+test "Undo doesn't reach into another case, or over another tab's work" {
+  tab = open_tab("/")
+  write_rules(tab, "{all_but_one_rule} Ib>Hr")
+  tab.click("On to case 2")
+  expect tab.is_disabled("Undo")
+  write_rules(tab, "Ar>Bb")
+  expect not tab.is_disabled("Undo")
+  write_rules(open_tab("/?case=junior-2"), "Br>Cb")
+  wait(1s)
+  expect tab.is_disabled("Undo")
+}
