@@ -62,6 +62,15 @@ body {
   p { margin: 0; font-style: italic }
 }
 
+dialog {
+  color: var(--ink);
+  background: var(--paper);
+
+  &.cabinet { width: min(44rem, 100vw - 1.5rem); max-width: none }
+  > header { display: flex; align-items: center; justify-content: space-between }
+  > header h2 { margin: 0; font-size: 1.4rem }
+}
+
 .rubber-stamp {
   padding: 0.05em 0.45em;
   border: 2px solid;

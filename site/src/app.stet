@@ -13,7 +13,6 @@ view Page() {
   <div class="desk light" on.keydown={keys.press(event)}>
     <header class="masthead">
       <h1>"Through Nine Ministries"</h1>
-      <p id="docket">{desk.docket.title()}</p>
       <Toolbar/>
     </header>
     <main>

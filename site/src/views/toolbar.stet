@@ -2,9 +2,18 @@ import icons { Icon }
 import widgets/dialog
 import ../state/desk
 import ../state/hints
+import ./cabinet { Cabinet }
 
 pub view Toolbar() {
+  var shows_cabinet = false
+
+  if @shows_cabinet { <Cabinet on.close={@shows_cabinet = false}/> }
   <div class="toolbar">
+    <button id="docket" aria-haspopup="dialog" on.click={@shows_cabinet = true}>
+      <Icon name={icons.archive}/>
+      <span>{desk.docket.title()}</span>
+      <Icon name={icons.chevron_down}/>
+    </button>
     <button
       class="icon"
       aria-label="Undo"
