@@ -67,6 +67,7 @@ dialog {
   background: var(--paper);
 
   &.cabinet { width: min(44rem, 100vw - 1.5rem); max-width: none }
+  &.help { width: min(40rem, 100vw - 1.5rem); max-width: none }
   > header { display: flex; align-items: center; justify-content: space-between }
   > header h2 { margin: 0; font-size: 1.4rem }
 }

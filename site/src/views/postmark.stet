@@ -8,13 +8,18 @@ import ./words { describe_mark }
 pub view Postmark(number: Int, recorded: Mark, known: Mark) {
   <button
     class="postmark plain"
-    class.lost={recorded.is_blank()}
-    aria-label="Stop {number}: {describe_mark(known)}"
     class.selected={known.stop() is not none and known.stop() == desk.selected}
+    aria-label="Stop {number}: {describe_mark(known)}"
     tabindex="-1"
     disabled={known.stop() is none}
     on.click={desk.select(known.stop())}
   >
+    <PostmarkFace number={number} recorded={recorded} known={known}/>
+  </button>
+}
+
+pub view PostmarkFace(number: Int, recorded: Mark, known: Mark) {
+  <span class="face" class.lost={recorded.is_blank()}>
     <span class="position">"{number}"</span>
     <span
       class="initial"
@@ -24,5 +29,5 @@ pub view Postmark(number: Int, recorded: Mark, known: Mark) {
       {known.office?.initial else "?"}
     </span>
     <Wax seal={known.seal} is_inferred={recorded.seal is none}/>
-  </button>
+  </span>
 }

@@ -29,6 +29,7 @@ pub view RuleEditor() {
     </section>
   } else if not desk.is_solved {
     <p class="prompt">
+      "Each ministry reads a letter's seal, replaces it, and sends the letter next door. "
       "Pick a blank in the book, or a whole stop on a slip, and write where that letter goes next."
     </p>
   }

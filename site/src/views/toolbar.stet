@@ -3,11 +3,14 @@ import widgets/dialog
 import ../state/desk
 import ../state/hints
 import ./cabinet { Cabinet }
+import ./help { Help }
 
 pub view Toolbar() {
   var shows_cabinet = false
+  var shows_help = false
 
   if @shows_cabinet { <Cabinet on.close={@shows_cabinet = false}/> }
+  if @shows_help { <Help on.close={@shows_help = false}/> }
   <div class="toolbar">
     <button id="docket" aria-haspopup="dialog" on.click={@shows_cabinet = true}>
       <Icon name={icons.archive}/>
@@ -40,6 +43,10 @@ pub view Toolbar() {
       on.click={start_over()}
     >
       <Icon name={icons.shredder}/>
+    </button>
+    <button id="help" aria-label="How to play" on.click={@shows_help = true}>
+      <Icon name={icons.book_open}/>
+      <span>"How to play"</span>
     </button>
     <button class="brass" disabled={desk.is_solved} on.click={hints.ask()}>
       <Icon name={icons.lightbulb}/>

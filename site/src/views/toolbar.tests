@@ -39,3 +39,14 @@ test "Undo doesn't reach into another case, or over another tab's work" {
   wait(1s)
   expect tab.is_disabled("Undo")
 }
+
+test "the help opens and closes, and keys don't write behind it" {
+  tab = open_tab("/")
+  write_rules(tab, "Ar>.b")
+  tab.click("How to play")
+  expect tab.texts(css("dialog .initial")) == ["A", "?", "C"]
+  tab.press("d")
+  tab.press("escape")
+  expect tab.count(css("dialog .initial")) == 0
+  expect rule_in_book(tab, "Ar") == "Anchors under red: to somewhere under blue"
+}
