@@ -32,6 +32,15 @@
 
 html { background: var(--desk) }
 
+/* Whatever is scrolled into view has to clear the open rule, which is pinned to the bottom. */
+@media (width < 1180px) {
+  html { scroll-padding-bottom: 11rem }
+}
+
+@media (width < 760px) and (height >= 700px) {
+  #map, .rule { scroll-margin-top: 11rem }
+}
+
 body {
   min-height: 100dvh;
   color: var(--ink);
@@ -67,10 +76,13 @@ dialog {
   background: var(--paper);
 
   &.cabinet { width: min(44rem, 100vw - 1.5rem); max-width: none }
+  &.cabinet [role="tablist"] { flex-wrap: wrap; row-gap: 0 }
   &.help { width: min(40rem, 100vw - 1.5rem); max-width: none }
   > header { display: flex; align-items: center; justify-content: space-between }
   > header h2 { margin: 0; font-size: 1.4rem }
 }
+
+.paper :is(button, .button):not(.primary, .ghost, .plain, [aria-pressed]) { border: 1px solid #a8966c; background: #fffdf5 }
 
 .rubber-stamp {
   padding: 0.05em 0.45em;

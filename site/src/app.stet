@@ -12,7 +12,11 @@ view Page() {
   <title>"{desk.docket.title()} · Through Nine Ministries"</title>
   <div class="desk light" on.keydown={keys.press(event)}>
     <header class="masthead">
-      <h1>"Through Nine Ministries"</h1>
+      <img src="/seal.svg" alt=""/>
+      <hgroup>
+        <h1>"Through Nine Ministries"</h1>
+        <p>"The forwarding rules are lost. Work them out from the letters' journeys."</p>
+      </hgroup>
       <Toolbar/>
     </header>
     <main>

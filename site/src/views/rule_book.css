@@ -42,3 +42,10 @@ th:first-child .heading { justify-content: start; color: var(--ink-soft); font-s
 
 .roomy .rule { justify-content: space-between; padding: 0 0.45rem; font-size: 1rem }
 .roomy .rule.printed { font-size: 0.88rem; letter-spacing: -0.03em }
+
+@media (width < 420px) {
+  .book:not(.roomy) { --wax-size: 1.2rem; padding-inline: 0.5rem 0.3rem }
+  .book :global(thead th:first-child) { width: 4.6rem }
+  .heading { gap: 0.1rem; font-size: 0.82rem }
+  .rule { gap: 0.15rem }
+}

@@ -43,3 +43,19 @@
   font-style: italic;
   text-align: center;
 }
+
+@media (width < 760px) {
+  .editor {
+    position: fixed;
+    inset: auto 0 0;
+    z-index: 10;
+    padding-bottom: max(0.7rem, env(safe-area-inset-bottom));
+    border-radius: 10px 10px 0 0;
+    box-shadow: 0 -4px 18px #0008;
+  }
+}
+
+/* Until there's room for the map beside the book, the open rule stays in view as the page scrolls. */
+@media (760px <= width < 1180px) {
+  .editor { position: fixed; inset: auto 1.25rem 0.6rem calc(50% + 0.5rem); z-index: 10; box-shadow: 0 0 18px #000a }
+}

@@ -1,3 +1,32 @@
+.slips { grid-template-rows: auto minmax(0, 1fr) }
+
+.pile { display: grid; align-content: start; gap: 0.6rem; overflow: auto; scrollbar-color: var(--brass-dark) #0000; scrollbar-width: thin }
+
+/* On a phone the slips go sideways, so that the one being worked on is next to the book. */
+@media (width < 760px) {
+  .slips { gap: 0.2rem; margin: 0 -0.6rem -0.6rem; padding-bottom: 0.5rem }
+  .slips > header { padding-inline: 0.6rem }
+
+  .pile {
+    grid-auto-flow: column;
+    grid-auto-columns: min(96%, 26rem);
+    align-items: start;
+    gap: 0.4rem;
+    padding-inline: 0.6rem;
+    scroll-snap-type: x mandatory;
+  }
+
+  .slip { scroll-snap-align: center }
+}
+
+@media (width < 760px) and (height >= 700px) {
+  .slips { position: sticky; top: 0; z-index: 5; background: var(--desk) }
+}
+
+@media (760px <= width < 1180px) {
+  .slips { position: sticky; top: 0.5rem; max-height: calc(100dvh - 1rem) }
+}
+
 .slip {
   --slip-paper: var(--manila);
   padding: 0.35rem 0.7rem 0.6rem 1rem;

@@ -11,15 +11,18 @@ import ./words { describe_clash }
 pub view Slips() {
   live explained = desk.workings.count(workings => workings.verdict is :explained)
 
-  <section class="panel" aria-labelledby="slips-title">
+  <section class="panel slips" aria-labelledby="slips-title">
     <header class="panel-heading">
       <h2 id="slips-title">"Tracking slips"</h2>
       <p id="explained">"{@explained} of {desk.workings.size} explained"</p>
     </header>
-    for index, slip in desk.puzzle.slips key index {
-      workings = desk.workings.get(index) else continue
-      <SlipCard number={index + 1} slip={slip} workings={workings}/>
-    }
+    // A new case starts at the top of the pile.
+    <div class="pile" key={desk.docket.code()}>
+      for index, slip in desk.puzzle.slips key index {
+        workings = desk.workings.get(index) else continue
+        <SlipCard number={index + 1} slip={slip} workings={workings}/>
+      }
+    </div>
   </section>
 }
 
@@ -48,7 +51,7 @@ view SlipCard(number: Int, slip: Slip, workings: Workings) {
         }
       >
         <Icon name={icons.send}/>
-        "Test"
+        <span class="wide-only">"Test"</span>
       </button>
     </header>
     <Route slip={slip} workings={workings}/>

@@ -9,3 +9,4 @@ form button { align-self: end; padding-inline: 0.6rem }
 
 .report { display: flex; align-items: center; gap: 0.5rem }
 #fate { flex: 1; margin: 0; line-height: 1.25 }
+.caption { margin: 0; color: var(--ink-soft); font-style: italic; line-height: 1.25 }

@@ -10,7 +10,13 @@ import ./words { describe_fate }
 pub view TestLetter() {
   <section class="counter paper" aria-label="Test letter">
     <LetterForm key={desk.docket.code()}/>
-    if post.letter is some(letter) { <Tracking letter={letter}/> }
+    if post.letter is some(letter) {
+      <Tracking letter={letter}/>
+    } else {
+      <p class="caption">
+        "Send a test letter through your rules so far. On the map, an arrow's tail is the seal that a ministry reads, and its head is the new one."
+      </p>
+    }
   </section>
 }
 

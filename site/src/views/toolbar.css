@@ -16,3 +16,11 @@ button {
 
   &:enabled:hover { background: #f3dca0 }
 }
+
+#docket { margin-right: 0.5rem }
+
+@media (width < 760px) {
+  .toolbar { flex: 1 1 100%; flex-wrap: wrap }
+  #docket { flex-basis: 100%; margin: 0 }
+  #help, .brass { flex: 1 }
+}

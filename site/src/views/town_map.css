@@ -17,7 +17,7 @@ text { fill: var(--ink); font-size: 16px; text-anchor: middle }
 .halo { stroke: none; stroke-width: 15; stroke-linecap: round }
 .arrow.selected .halo { stroke: var(--highlighter) }
 
-.arrow.faded:not(.selected) { opacity: 0.22 }
+.arrow.faded:not(.selected) { opacity: 0.32 }
 .ministry.addressee .plot { stroke: var(--refused); stroke-width: 3; stroke-dasharray: 9 5 }
 
 .envelope {

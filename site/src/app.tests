@@ -1,0 +1,30 @@
+import test_tabs { css, open_tab, wait }
+import ./playing { cell }
+
+with test_tabs
+
+test "the largest case fits a phone, a tablet and a laptop, with the open rule in view" {
+  (width, height) = each((360, 740), (820, 1100), (1280, 720))
+  tab = open_tab("/?case=secretary-1")
+  tab.resize(width, height)
+  tab.click(cell("Er"))
+  expect not tab.overflows_horizontally(css("html"))
+  expect not tab.overflows_horizontally(css(".editor"))
+  editor = tab.bounding_box(css(".editor"))
+  expect editor.y >= 0.0 and editor.y + editor.height <= F64(height)
+}
+
+test "on a phone, testing a slip's letter brings the map into view below the slip" {
+  tab = open_tab("/")
+  tab.resize(375, 760)
+  tab.click("Test the letter on slip 1")
+  wait(1s)
+  (slip, map) = (tab.bounding_box(css("#slip-1")), tab.bounding_box(css("#map")))
+  expect 0.0 <= slip.y and slip.y + slip.height <= map.y and map.y + map.height <= 760.0
+}
+
+test "no run of random clicks breaks the page" {
+  set_time_limit(2m)
+  tab = open_tab(each("/", "/?case=secretary-7"))
+  tab.run_random_steps(100)
+}
