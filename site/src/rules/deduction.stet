@@ -93,8 +93,9 @@ fn common_mark(stops: [Stop]) -> Mark {
   }
 }
 
-// The slip's stop at `position` can only be `stop`, and its rule has to say what `rule` does.
-pub data Finding { position: Size, stop: Stop, rule: Mark }
+// The slip's stop at `position` can only be `stop`, and the one at `next_position` has to fit
+// `rule`.
+pub data Finding { position: Size, next_position: Size, stop: Stop, rule: Mark }
 
 spec fn is_forced(finding: Finding, slip: Slip, book: Book) -> Bool {
   every filled: Book {
@@ -123,7 +124,7 @@ pub fn findings(slip: Slip, book: Book) -> List<Finding> {
       explanations_are_possible(slip, book, filled)
     }
 
-    found.push(Finding { position, stop, rule })
+    found.push(Finding { position, next_position: after, stop, rule })
   }
 
   found

@@ -56,8 +56,8 @@ fn leads(puzzle: Puzzle, book: Book) -> List<Lead> {
 
 fn is_plain(finding: Finding, slip: Slip, book: Book) -> Bool {
   marks = work_through(slip, book).marks
-  after = slip.position_after(finding.position) else return false
-  marks[finding.position] == Mark.of(finding.stop) and marks[after].extends(finding.rule)
+  marks[finding.position] == Mark.of(finding.stop)
+    and marks[finding.next_position].extends(finding.rule)
 }
 
 // Counts the halves that are missing from the stops nearby.

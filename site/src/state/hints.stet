@@ -1,10 +1,14 @@
 // A hint first says where to look, and gives the answer only if it's asked for again.
-import ../rules/hint { Hint, next_hint }
+import ../rules/hint { Hint, Lead, next_hint }
 import ../rules/mark { Mark }
 import ./desk
 
 pub var hint: Hint? = none
 pub var is_spelled_out = false
+
+pub fn lead_on(slip: Int) -> Lead? {
+  if @hint is some(:lead(lead)) and lead.slip == slip { lead } else { none }
+}
 
 pub fn ask() {
   if @hint is none {

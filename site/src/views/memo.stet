@@ -2,7 +2,6 @@
 import icons { Icon }
 import ../rules/hint { Lead }
 import ../rules/mark { Mark }
-import ../rules/slip { Slip }
 import ../rules/town { Stop }
 import ../state/hints
 
@@ -13,23 +12,23 @@ pub view MistakeMemo(stop: Stop) {
   </Memo>
 }
 
-pub view LeadMemo(lead: Lead, slip: Slip) {
-  from = lead.finding.position + 1
-  to = (slip.position_after(lead.finding.position) else return) + 1
+// `known` is the slip's marks, with the pencil.
+pub view LeadMemo(lead: Lead, known: [Mark]) {
+  (from, to) = (lead.finding.position, lead.finding.next_position)
+  step = "from stop {from + 1} to stop {to + 1}"
+  origin = state_fact(Mark.of(lead.finding.stop), known.get(from) else return)
+  target = state_fact(lead.finding.rule, known.get(to) else return)
 
   <Memo>
     if hints.is_spelled_out {
-      verb = if lead.is_plain { "is" } else { "can only be" }
-      <p>
-        "Stop {from} {verb} {lead.finding.stop.text()}, and stop {to} {verb} {describe_half(lead.finding.rule)}."
-      </p>
+      <p>"Stop {from + 1} {origin}, and stop {to + 1} {target}."</p>
       <button class="small" on.click={hints.follow()}>"Write it in"</button>
     } else {
       <p>
         if lead.is_plain {
-          "The step from stop {from} to stop {to} shows something that your book doesn't say yet."
+          "The step {step} shows something that your book doesn't say yet."
         } else {
-          "Think about the step from stop {from} to stop {to}. What would fit the rest of this slip, the map and your rules?"
+          "Think about the step {step}. What would fit the rest of this slip, the map and your rules?"
         }
       </p>
       <button class="small" on.click={hints.ask()}>"Tell me"</button>
@@ -44,6 +43,11 @@ view Memo(children: view()) {
       <Icon name={icons.x}/>
     </button>
   </div>
+}
+
+fn state_fact(fact: Mark, known: Mark) -> Text {
+  verb = if known.extends(fact) { "is" } else { "can only be" }
+  "{verb} {describe_half(fact)}"
 }
 
 fn describe_half(mark: Mark) -> Text {

@@ -55,6 +55,8 @@
 
 .stop { position: relative; grid-row: 1 }
 
+.hinted { border-radius: 3px; outline: 2px solid var(--pen); outline-offset: 1px }
+
 .stop + .stop::before {
   content: "";
   position: absolute;

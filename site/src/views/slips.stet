@@ -1,4 +1,5 @@
 import icons { Icon }
+import ../rules/deduction { Finding }
 import ../rules/pencil { Workings }
 import ../rules/slip { Slip }
 import ../state/desk
@@ -27,6 +28,8 @@ pub view Slips() {
 }
 
 view SlipCard(number: Int, slip: Slip, workings: Workings) {
+  live lead = hints.lead_on(number - 1)
+
   <article id="slip-{number}" class="slip" class.complaint={slip.fate is :circling(_)}>
     <header>
       <h3>
@@ -54,21 +57,22 @@ view SlipCard(number: Int, slip: Slip, workings: Workings) {
         <span class="wide-only">"Test"</span>
       </button>
     </header>
-    <Route slip={slip} workings={workings}/>
+    <Route slip={slip} workings={workings} hinted={@lead?.finding}/>
     if workings.verdict is :contradicted(clash) {
       <p class="clash">{describe_clash(clash, slip)}</p>
     }
-    if hints.hint is some(:lead(lead)) and lead.slip == number - 1 {
-      <LeadMemo lead={lead} slip={slip}/>
-    }
+    if @lead is some(lead) { <LeadMemo lead={lead} known={workings.marks}/> }
   </article>
 }
 
-view Route(slip: Slip, workings: Workings) {
+view Route(slip: Slip, workings: Workings, hinted: Finding?) {
   <div class="route">
     for position, recorded in slip.marks key position {
       known = workings.marks.get(position) else continue
-      <div class="stop">
+      <div
+        class="stop"
+        class.hinted={hinted?.position == position or hinted?.next_position == position}
+      >
         <Postmark number={position + 1} recorded={recorded} known={known}/>
       </div>
     }
