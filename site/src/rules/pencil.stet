@@ -14,7 +14,7 @@ pub type Clash =
 
 pub type Verdict = open | explained | contradicted(Clash)
 
-// `marks` has what's on the slip, and what has been pencilled in.
+// `marks` has what's on the slip, and what has been penciled in.
 pub data Workings { marks: List<Mark>, verdict: Verdict }
 
 pub fn work_through(slip: Slip, book: Book) -> Workings {

@@ -1,4 +1,6 @@
+import ./grade { Docket }
 import ./notation { book_of, marks, slip_of, stop }
+import ./setter { set_puzzle }
 
 const to_fog = slip_of("Ar .. C. .. Fb", :fog)
 
@@ -42,4 +44,16 @@ test "a complaint is explained only if the loop closes where it says" {
 test "the end of a loop fills in its start, and what follows that" {
   slip = slip_of("Ar B. E. D. Eb", :ink, fate: :circling(1))
   expect work_through(slip, book_of(2, "Eb>Bb Bb>Er")).marks == marks("Ar Bb Er D. Eb")
+}
+
+test "a finished book leaves no slip undecided" (docket: Docket, changes: List<(Stop, Stop)>) {
+  set_time_limit(2m)
+  puzzle = set_puzzle(docket)
+  var book = copy puzzle.solution
+  for (from, wish) in changes {
+    neighbors = from.office.neighbors()
+    book.write(from, Mark { office: neighbors[Int(wish.office) % neighbors.size], seal: wish.seal })
+  }
+
+  for slip in puzzle.slips { expect work_through(slip, book).verdict is not :open }
 }

@@ -31,6 +31,13 @@ test "the first case stays as it was published" {
   ]
 }
 
+test "the last case of each grade begins as it was published" {
+  first_slips =
+    Grade.all.map(grade => spelled(set_puzzle(Docket { grade, number: 250 }).slips[0].marks))
+  expect first_slips
+    == ["Bb C. Fb C. Br ..", "Ib .r .. .r C. .. Ey", "Ey Hb .. .y Ay", "Cg .. .g .. .. H."]
+}
+
 // Counts the books that explain the slips, by trying every rule that a held letter could be given.
 // It knows nothing of the deductions.
 fn count_solutions(book: Book, slips: [Slip]) -> Int {

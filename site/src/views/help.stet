@@ -60,7 +60,7 @@ view Tips() {
     </li>
     <li>
       <strong>"Write half a rule "</strong>
-      "if that's all you know. Your rules are pencilled into the slips' gaps as you go, and you can send a test letter through them at any time."
+      "if that's all you know. Your rules are penciled into the slips' gaps as you go, and you can send a test letter through them at any time."
     </li>
   </ul>
 }

@@ -18,5 +18,5 @@
 
 .position { position: absolute; top: 1px; left: 2px; color: var(--ink-soft); font: 0.58rem/1 var(--font-typed) }
 .initial { font: 700 1.25rem/1.1 var(--font-typed) }
-.pencilled { color: var(--pen); font: italic 400 1.2rem/1.375rem var(--font-written) }
+.penciled { color: var(--pen); font: italic 400 1.2rem/1.375rem var(--font-written) }
 .unknown { color: #857552 }

@@ -23,7 +23,7 @@ pub view PostmarkFace(number: Int, recorded: Mark, known: Mark) {
     <span class="position">"{number}"</span>
     <span
       class="initial"
-      class.pencilled={recorded.office is none}
+      class.penciled={recorded.office is none}
       class.unknown={known.office is none}
     >
       {known.office?.initial else "?"}

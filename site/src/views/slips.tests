@@ -27,7 +27,7 @@ test "a slip shows its gaps, with what the printed rules add in pencil" {
     "Stop 6: missing",
   ]
   expect tab.texts(css("#slip-3 .initial")) == ["F", "I", "F", "?", "?", "?"]
-  expect tab.texts(css("#slip-3 .pencilled:not(.unknown)")) == ["I"]
+  expect tab.texts(css("#slip-3 .penciled:not(.unknown)")) == ["I"]
   expect tab.count(css("#slip-3 .wax-red")) == 3 and tab.count(css("#slip-3 .inferred")) == 1
 }
 
