@@ -44,3 +44,16 @@ test "a printed rule can be read, but not changed" {
   expect tab.is_visible("Printed") and not tab.is_visible("Erase")
   expect tab.is_disabled("Send to Bells") and tab.is_disabled("Reseal in blue")
 }
+
+test "a book with three seals names offices by their initials" {
+  tab = open_tab("/?case=senior-1")
+  expect tab.texts(css("thead th")) == ["Ministry", "Red", "Blue", "Gold"]
+  expect tab.texts(css(".rule.printed")) == ["→B", "↑A", "↑B", "→H", "→I"]
+}
+
+test "the open rule shows what has been chosen" {
+  tab = open_tab("/")
+  write_rules(tab, "Hb>Ir")
+  expect tab.texts(css(".choices [aria-pressed=true]")) == ["→ Ink", "Red"]
+  expect tab.texts(css(".rule[aria-pressed=true]")) == ["→Ink"]
+}

@@ -59,3 +59,13 @@ test "a whole stop opens its rule, and lights up wherever else it appears" {
   expect tab.is_visible("When Anchors gets a red seal…")
   expect tab.count(css(".postmark.selected")) == 2 and tab.count(css("#slip-5 .selected")) == 1
 }
+
+test "a complaint's arrow runs from its last stop back to the one that it names" {
+  tab = open_tab("/?case=senior-1")
+  expect tab.texts(css("#slip-3 .loop")) == ["back to stop 4, forever"]
+  arrow = tab.bounding_box(css("#slip-3 .loop"))
+  fourth = tab.bounding_box(css("#slip-3 .stop:nth-child(4)"))
+  last = tab.bounding_box(css("#slip-3 .stop:nth-child(7)"))
+  expect fourth.x < arrow.x < fourth.x + fourth.width
+  expect last.x < arrow.x + arrow.width < last.x + last.width
+}

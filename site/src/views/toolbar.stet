@@ -58,13 +58,11 @@ pub view Toolbar() {
 action start_over() {
   skip if running
 
-  docket = desk.docket
   is_sure = await dialog.confirm(
     "Shred your rules for this case?",
     accept: "Shred them",
     is_destructive: true,
   )
 
-  // The browser's Back button can change the case while the question is up.
-  if is_sure and desk.docket == docket { desk.start_over() }
+  if is_sure { desk.start_over() }
 }

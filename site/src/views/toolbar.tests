@@ -50,3 +50,15 @@ test "the help opens and closes, and keys don't write behind it" {
   expect tab.count(css("dialog .initial")) == 0
   expect rule_in_book(tab, "Ar") == "Anchors under red: to somewhere under blue"
 }
+
+test "going Back while the question is up doesn't shred the other case" {
+  tab = open_tab("/")
+  write_rules(tab, "{all_but_one_rule} Ib>Hr")
+  tab.click("On to case 2")
+  write_rules(tab, "Ar>Bb")
+  tab.click("Start over")
+  expect tab.is_visible("Shred them")
+  tab.back()
+  expect not tab.is_visible("Shred them")
+  expect tab.texts(css("#written")) == ["14 of 14 rules written"]
+}
