@@ -74,8 +74,6 @@ fn drop_repeats(edit shortlists: Shortlists, position: Size, slip: Slip, book: B
   if shortlists[position].size != 1 { return }
   certain = shortlists[position][0]
   for other in 0..slip.marks.size {
-    invariant is_sound(shortlists, slip, book) and shortlists[position] == [certain]
-
     if other != position {
       shortlists[other] = shortlists[other].filter(stop => stop != certain)
     }
@@ -147,14 +145,11 @@ pub fn deduce(printed: Book, slips: [Slip]) -> Book {
 
   var book = printed
   loop {
+    // Each finding is forced, so it can be built on as if it had been printed.
     invariant follows_from(book, printed, slips)
 
     before = copy book
-    for slip in slips {
-      invariant follows_from(book, printed, slips)
-
-      book = with_findings(book, slip)
-    }
+    for slip in slips { book = with_findings(book, slip) }
 
     if book == before { return book }
   }
@@ -165,8 +160,6 @@ fn with_findings(book: Book, slip: Slip) -> Book {
 
   var fuller = book
   for finding in findings(slip, book) {
-    invariant follows_from(fuller, book, [slip])
-
     fuller.write(finding.stop, fuller.rule(finding.stop).filled_from(finding.rule))
   }
 

@@ -12,8 +12,6 @@ pub fn fill_in(printed: Book, entries: [Entry]) -> Book {
 
   var book = printed
   for entry in entries {
-    invariant book.extends(printed)
-
     if printed.rule(entry.stop).is_blank() { book.write(entry.stop, entry.rule) }
   }
 

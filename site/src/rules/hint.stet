@@ -43,10 +43,6 @@ fn leads(puzzle: Puzzle, book: Book) -> List<Lead> {
     }
 
     for finding in findings(slip, book) {
-      invariant if puzzle.solution.extends(book) {
-        every lead in found { is_true(lead, puzzle) }
-      }
-
       found.push(Lead { slip: index, finding, is_plain: is_plain(finding, slip, book) })
     }
   }

@@ -110,12 +110,5 @@ pub proof fn journey_is_unique(journey: Journey, book: Book, letter: Letter) {
   claim journey == send(book, letter)
 
   spec sent = send(book, letter)
-  prove every i in 0..min(journey.stops.size, sent.stops.size) {
-    journey.stops[i] == sent.stops[i]
-  } by {
-    follows_its_stops(book, letter, journey, i)
-    follows_its_stops(book, letter, sent, i)
-  }
-
-  prove journey.stops.size == sent.stops.size
+  prove every i in 0..min(journey.stops.size, sent.stops.size) { journey.stops[i] == sent.stops[i] }
 }

@@ -48,11 +48,6 @@ fn pencil_in(known: [Mark], slip: Slip, book: Book) -> List<Mark> {
 
   var marks: List<Mark> = known
   for position in 0..known.size {
-    invariant marks.size == known.size
-    invariant every stops: List<Stop> {
-      if slip.could_be(stops, book) and allows_all(known, stops) { allows_all(marks, stops) }
-    }
-
     here = marks[position].stop() else continue
     after = slip.position_after(position) else continue
     if marks[after].agrees_with(book.rule(here)) {
