@@ -1,3 +1,5 @@
+import codec
+import sha256 { Sha256 }
 import ./grade { cases_per_grade }
 import ./notation { book_of, spelled }
 
@@ -36,6 +38,39 @@ test "the last case of each grade begins as it was published" {
     Grade.all.map(grade => spelled(set_puzzle(Docket { grade, number: 250 }).slips[0].marks))
   expect first_slips
     == ["Bb C. Fb C. Br ..", "Ib .r .. .r C. .. Ey", "Ey Hb .. .y Ay", "Cg .. .g .. .. H."]
+}
+
+// All that makes a case what it is, in words that don't depend on how its types are laid out.
+fn transcript(puzzle: Puzzle) -> Text {
+  var lines = [puzzle.printed, puzzle.solution].map(
+    book => spelled(book.stops().map(stop => book.rule(stop)))
+  )
+  for slip in puzzle.slips {
+    ending = if slip.fate is :circling(back_to) { "back to {back_to}" } else { "delivered" }
+    lines.push("{spelled(slip.marks)} for {slip.letter.to.initial}, {ending}")
+  }
+
+  "{lines.join("\n")}\n\n"
+}
+
+// If this fails, people's saved work and links now lead to other puzzles. Undo the change, or
+// publish the new cases under new codes.
+test "all thousand cases stay as they were published" {
+  set_time_limit(5m)
+  (grade, published) = each(
+    ("junior", "3487c49de242fcbe"),
+    ("senior", "4cd4ec3ecd05fa64"),
+    ("registrar", "20b30108c8410568"),
+    ("secretary", "96c231ef5487449a"),
+  )
+
+  var fingerprint = Sha256()
+  for number in 1..=250 {
+    docket = Docket.from_code("{grade}-{number}") else panic("{grade}-{number} has gone")
+    fingerprint.add(transcript(set_puzzle(docket)))
+  }
+
+  expect codec.hex(fingerprint.digest()[..8]) == published
 }
 
 // Counts the books that explain the slips, by trying every rule that a held letter could be given.
