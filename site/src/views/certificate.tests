@@ -1,5 +1,9 @@
 import test_tabs { css, open_tab, wait }
 import ../playing { all_but_one_rule, rule_in_book, write_rules }
+import ../rules/grade { Docket, Grade }
+import ../rules/mark { Mark }
+import ../rules/notation { spelled }
+import ../rules/setter { set_puzzle }
 
 with test_tabs
 
@@ -15,6 +19,32 @@ test "only the right book closes the case" {
   expect tab.is_visible("Solved without a single hint.") and tab.is_disabled("Hint")
   tab.reload()
   expect tab.is_visible("Case closed")
+}
+
+test "a case of each grade is closed by its last rule, and no sooner" {
+  set_time_limit(2m)
+  (grade, blanks, slips) = each(
+    (Grade.junior, 14, 5),
+    (Grade.senior, 22, 7),
+    (Grade.registrar, 23, 7),
+    (Grade.secretary, 31, 10),
+  )
+
+  puzzle = set_puzzle(Docket { grade, number: 250 })
+  tab = open_tab("/?case={grade.name}-250")
+  for written, stop in puzzle.printed.unfinished() {
+    expect tab.texts(css("#written")) == ["{written} of {blanks} rules written"]
+    expect not tab.is_visible("Case closed")
+    write_rules(tab, "{spelled([Mark.of(stop)])}>{spelled([puzzle.solution.rule(stop)])}")
+  }
+
+  expect tab.is_visible("Case closed")
+  tab.reload()
+  expect tab.is_visible("Case closed")
+  expect tab.texts(css("#written")) == ["{blanks} of {blanks} rules written"]
+  expect tab.texts(css("#explained")) == ["{slips} of {slips} explained"]
+  tab.click(css("#docket"))
+  expect tab.texts(css(".folder.closed")) == ["250"]
 }
 
 test "the letters parade for a while, and then the town is quiet" {
