@@ -8,6 +8,9 @@ import ./views/slips { Slips }
 import ./views/toolbar { Toolbar }
 import ./views/town { Town }
 
+// Nothing on the page shreds the player's rules without asking first.
+claim before desk.start_over() { dialog.confirm returned true }
+
 view Page() {
   <title>"{desk.docket.title()} · Through Nine Ministries"</title>
   <div class="desk light" on.keydown={keys.press(event)}>
