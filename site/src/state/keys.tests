@@ -19,6 +19,57 @@ test "rules are written with initials and numbers, and the arrows move through t
   expect rule_in_book(tab, "Bb") == "Bells under blue: to Etiquette under red"
 }
 
+test "each initial chooses its own ministry" {
+  tab = open_tab("/")
+  for (key, from, written) in [
+    ("a", "Db", "Delays under blue: to Anchors"),
+    ("b", "Eb", "Etiquette under blue: to Bells"),
+    ("c", "Fb", "Fog under blue: to Clocks"),
+    ("d", "Eb", "Etiquette under blue: to Delays"),
+    ("e", "Hb", "Hats under blue: to Etiquette"),
+    ("f", "Eb", "Etiquette under blue: to Fog"),
+    ("g", "Hb", "Hats under blue: to Gardens"),
+    ("h", "Eb", "Etiquette under blue: to Hats"),
+    ("i", "Hb", "Hats under blue: to Ink"),
+  ] {
+    tab.click(cell(from))
+    tab.press(key)
+    expect rule_in_book(tab, from) == "{written} under some seal"
+  }
+}
+
+test "each number chooses its own seal, if the case has that many" {
+  (code, seals) = each(
+    ("junior-1", "red blue blue blue"),
+    ("senior-1", "red blue gold gold"),
+    ("secretary-1", "red blue gold green"),
+  )
+
+  tab = open_tab("/?case={code}")
+  tab.click(cell("Ir"))
+  for index, seal in seals.words().list() {
+    tab.press("{index + 1}")
+    expect rule_in_book(tab, "Ir") == "Ink under red: to somewhere under {seal}"
+  }
+}
+
+test "the arrows reach all four seals, and stop at the book's edges" {
+  tab = open_tab("/?case=secretary-1")
+  tab.click(cell("Hb"))
+  for (key, reached) in [
+    ("right", "Hy"),
+    ("right", "Hg"),
+    ("right", "Hg"),
+    ("down", "Ig"),
+    ("down", "Ig"),
+    ("left", "Iy"),
+    ("up", "Hy"),
+  ] {
+    tab.press(key)
+    expect tab.is_focused(cell(reached)) and tab.attribute(cell(reached), "aria-pressed") == "true"
+  }
+}
+
 test "keys can't name a distant office, or change a printed rule" {
   tab = open_tab("/")
   tab.click(cell("Ar"))
