@@ -66,3 +66,19 @@ pub fn Book.permits(self, from: Stop, to: Stop) -> Bool {
 pub spec fn Book.extends(self, other: Book) -> Bool {
   @seal_count == other.seal_count and every stop: Stop { @rule(stop).extends(other.rule(stop)) }
 }
+
+// A book takes a whole rule exactly when it names a neighbor and both seals are in use, and it
+// takes any part of such a rule.
+pub proof fn lawful_rules_can_be_written(seal_count: SealCount, from: Stop, to: Stop, part: Mark) {
+  claim is_lawful(seal_count, from, Mark.of(to))
+    == (from.office.is_beside(to.office) and max(Int(from.seal), Int(to.seal)) < seal_count)
+  claim if is_lawful(seal_count, from, Mark.of(to)) and part.allows(to) {
+    is_lawful(seal_count, from, part)
+  }
+}
+
+// No book names an office that isn't a neighbor, or a seal that isn't in use, even in half a rule.
+pub proof fn rules_stay_in_bounds(book: Book, stop: Stop) {
+  claim if book.rule(stop).office is some(office) { stop.office.is_beside(office) }
+  claim if book.rule(stop).seal is some(seal) { Int(seal) < book.seal_count }
+}

@@ -31,3 +31,34 @@ pub fn Mark.filled_from(self, other: Mark) -> Mark {
     seal: if @seal is none { other.seal } else { @seal },
   }
 }
+
+// The claims about books and slips are worded with these helpers, which the code uses too. So this
+// says what each one means, in terms of the stops that a mark could stand for.
+pub proof fn marks_stand_for_stops(mark: Mark, other: Mark, stop: Stop) {
+  claim mark.allows(stop)
+    == [
+      Mark {},
+      Mark { office: stop.office },
+      Mark { seal: stop.seal },
+      Mark { office: stop.office, seal: stop.seal },
+    ].has(mark)
+  claim (mark.stop() == stop) == (mark == Mark { office: stop.office, seal: stop.seal })
+  claim mark.is_blank() == (mark == Mark {})
+  claim mark.extends(other) == every meant: Stop {
+    if mark.allows(meant) { other.allows(meant) }
+  }
+
+  claim mark.agrees_with(other) == any meant: Stop { mark.allows(meant) and other.allows(meant) }
+
+  // Two marks differ, or agree, on one of these stops if they do on any.
+  spec first = Stop { office: mark.office else Office.anchors, seal: mark.seal else Seal.red }
+  spec second = Stop { office: mark.office else Office.bells, seal: mark.seal else Seal.blue }
+  prove mark.allows(first) and mark.allows(second)
+  prove mark.extends(other) == (other.allows(first) and other.allows(second))
+  spec both = Stop {
+    office: mark.office else other.office else Office.anchors,
+    seal: mark.seal else other.seal else Seal.red,
+  }
+
+  prove mark.agrees_with(other) == (mark.allows(both) and other.allows(both))
+}

@@ -26,9 +26,25 @@ pub type SealCount = Int where 2 <= it <= 4
 // A letter lying in an office, with the seal that it arrived in.
 pub data Stop { office: Office, seal: Seal }
 
+// The map's twelve tubes, listed by hand to check `is_beside` against.
+spec fn has_tube(from: Office, to: Office) -> Bool {
+  match from {
+    :anchors => to is :bells | :delays
+    :bells => to is :clocks | :etiquette
+    :clocks => to is :fog
+    :delays => to is :etiquette | :gardens
+    :etiquette => to is :fog | :hats
+    :fog => to is :ink
+    :gardens => to is :hats
+    :hats => to is :ink
+    :ink => false
+  }
+}
+
 // A tube joins two offices that are side by side, or one above the other.
 pub fn Office.is_beside(self, other: Office) -> Bool {
   claim if result { self != other }
+  claim result == (has_tube(self, other) or has_tube(other, self))
 
   (@column - other.column).abs() + (@row - other.row).abs() == 1
 }
