@@ -1,4 +1,4 @@
-import ./notation { book_of, slip_of }
+import ./notation { book_of, mark, slip_of, stop }
 
 // Every rule but the two for Anchors.
 const printed = book_of(2, """
@@ -24,4 +24,18 @@ test "slips that leave a rule unused, or leave a choice, don't" {
 test "slips that contradict each other don't" {
   slips = [by_bells, slip_of("Ab .. Gr", :gardens), slip_of("Ar Db", :delays)]
   expect certify(printed, slips) is none
+}
+
+test "slips that hide where a letter was posted, or its final seal, don't" {
+  var slips = [by_bells, slip_of("Ab .. Gr", :gardens), slip_of("Br Cr", :clocks)]
+  expect certify(printed, slips) is not none
+  (position, smudged) = each((0, "B."), (0, ".r"), (0, ".."), (1, "C."))
+  slips[2].marks[position] = mark(smudged)
+  expect certify(printed, slips) is none
+}
+
+test "half a printed rule is refused, since the player couldn't finish it" {
+  var half_printed = printed
+  half_printed.write(stop("Ar"), mark(each("B.", ".b")))
+  expect certify(half_printed, [by_bells, slip_of("Ab .. Gr", :gardens)]) is none
 }

@@ -1,5 +1,10 @@
-import test_tabs { css, open_tab }
+import test_tabs { BrowserTab, css, open_tab }
 import ../playing { stops_on_slip, write_rules }
+import ../rules/grade { Docket, Grade }
+import ../rules/mark { Mark }
+import ../rules/notation { spelled }
+import ../rules/setter { set_puzzle }
+import ../rules/town { Office, Seal }
 
 with test_tabs
 
@@ -68,4 +73,48 @@ test "a complaint's arrow runs from its last stop back to the one that it names"
   last = tab.bounding_box(css("#slip-3 .stop:nth-child(7)"))
   expect fourth.x < arrow.x < fourth.x + fourth.width
   expect last.x < arrow.x + arrow.width < last.x + last.width
+}
+
+// Reads a stop from its initial and its wax, leaving out what's in pencil.
+fn mark_in_ink(tab: BrowserTab, place: Str) -> Mark {
+  initials = tab.texts(css("{place} .initial:not(.penciled)"))
+  Mark {
+    office: Office.all.first_where(office => initials == [office.initial]),
+    seal: Seal.all.first_where(
+      seal => tab.count(css("{place} .wax-{seal.name}:not(.inferred)")) == 1
+    ),
+  }
+}
+
+// The proof of one solution is about the puzzle, so the player has to be shown all of it. This also
+// compares the page's JavaScript with the native code that the cases are pinned in.
+test "a case of each grade is drawn just as it was certified" {
+  grade = each(Grade.junior, Grade.senior, Grade.registrar, Grade.secretary)
+  puzzle = set_puzzle(Docket { grade, number: 125 })
+  tab = open_tab("/?case={grade.name}-125")
+  expect tab.count(css(".slip")) == puzzle.slips.size
+  for index, slip in puzzle.slips {
+    card = "#slip-{index + 1}"
+    drawn = List.filled_by(
+      tab.count(css("{card} .stop")),
+      position => mark_in_ink(tab, "{card} .stop:nth-child({position + 1})"),
+    )
+    expect spelled(drawn) == spelled(slip.marks)
+    if slip.fate is :circling(back_to) {
+      expect tab.texts(css("{card} h3"))
+        == ["No. {index + 1} Never reached {slip.letter.to.title}!"]
+      expect tab.texts(css("{card} .loop")) == ["back to stop {back_to + 1}, forever"]
+    } else {
+      expect tab.texts(css("{card} h3")) == ["No. {index + 1} Delivered to {slip.letter.to.title}"]
+      expect tab.count(css("{card} .loop")) == 0
+    }
+  }
+
+  expect tab.count(css(".rule.printed")) == grade.printed_rules
+  for stop in puzzle.printed.stops() {
+    to = puzzle.printed.next(stop) else continue
+    place = "#rule-{stop.office.name}-{stop.seal.name}.printed"
+    name = if grade is :junior { to.office.title } else { to.office.initial }
+    expect tab.has_text(css(place), name) and tab.count(css("{place} .wax-{to.seal.name}")) == 1
+  }
 }
