@@ -17,6 +17,42 @@ pub type Verdict = open | explained | contradicted(Clash)
 // `marks` has what's on the slip, and what has been penciled in.
 pub data Workings { marks: List<Mark>, verdict: Verdict }
 
+// The marks keep all that's on the slip, and any other half is what the book says for a whole stop
+// that leads there.
+spec fn is_accounted_for(marks: [Mark], slip: Slip, book: Book) -> Bool {
+  marks.size == slip.marks.size and every position in 0..marks.size {
+    mark = marks[position]
+    mark.extends(slip.marks[position])
+      and (mark.office == slip.marks[position].office or any origin in 0..marks.size {
+        slip.position_after(origin) == position
+          and marks[origin].stop() is some(from)
+          and book.rule(from).office == mark.office
+      })
+      and (mark.seal == slip.marks[position].seal or any origin in 0..marks.size {
+        slip.position_after(origin) == position
+          and marks[origin].stop() is some(from)
+          and book.rule(from).seal == mark.seal
+      })
+  }
+}
+
+// The clash can be seen in these marks, at the stops that it names.
+spec fn is_shown(clash: Clash, marks: [Mark], slip: Slip, book: Book) -> Bool {
+  match clash {
+    :wrong_turn(from, position) => any origin in 0..marks.size {
+      marks[origin].stop() == from
+        and from.office != slip.letter.to
+        and slip.position_after(origin) == position
+        and not marks[position].agrees_with(book.rule(from))
+    }
+    :early_delivery(position) =>
+      position < marks.size and slip.leaves(position) and marks[position].office == slip.letter.to
+    :early_repeat(position, earlier) => earlier < position < marks.size
+      and marks[position].stop() is not none
+      and marks[position] == marks[earlier]
+  }
+}
+
 pub fn work_through(slip: Slip, book: Book) -> Workings {
   claim (result.verdict is :explained) == slip.is_explained_by(book)
   claim result.marks.size == slip.marks.size
@@ -32,6 +68,10 @@ pub fn work_through(slip: Slip, book: Book) -> Workings {
     explanations_are_possible(slip, book, filled)
   }
 
+  // Even on a disputed slip the pencil invents nothing, and the reason that's given is true.
+  claim is_accounted_for(result.marks, slip, book)
+  claim if result.verdict is :contradicted(clash) { is_shown(clash, result.marks, slip, book) }
+
   // The end of a loop can complete a stop near the start, so the slip is gone over twice.
   marks = pencil_in(pencil_in(slip.marks, slip, book), slip, book)
   if slip.is_explained_by(book) { return Workings { marks, verdict: :explained } }
@@ -42,12 +82,15 @@ pub fn work_through(slip: Slip, book: Book) -> Workings {
 fn pencil_in(known: [Mark], slip: Slip, book: Book) -> List<Mark> {
   proved require known.size == slip.marks.size
   claim result.size == known.size
+  claim if is_accounted_for(known, slip, book) { is_accounted_for(result, slip, book) }
   claim every stops: List<Stop> {
     if slip.could_be(stops, book) and allows_all(known, stops) { allows_all(result, stops) }
   }
 
   var marks: List<Mark> = known
   for position in 0..known.size {
+    invariant if is_accounted_for(known, slip, book) { is_accounted_for(marks, slip, book) }
+
     here = marks[position].stop() else continue
     after = slip.position_after(position) else continue
     if marks[after].agrees_with(book.rule(here)) {
@@ -63,6 +106,8 @@ fn find_clash(marks: [Mark], slip: Slip, book: Book) -> Clash? {
   claim every stops: List<Stop> {
     if slip.could_be(stops, book) and allows_all(marks, stops) { result is none }
   }
+
+  claim if result is some(clash) { is_shown(clash, marks, slip, book) }
 
   for position, mark in marks {
     after = slip.position_after(position) else continue
