@@ -1,8 +1,9 @@
 // Works the player's rules into a slip, as a clerk would in pencil. Wherever a stop is known in
 // full, its rule says something about the next one.
 import ./book { Book }
-import ./journey { send }
+import ./journey { Journey, is_journey, send }
 import ./mark { Mark }
+import ./puzzle { Puzzle }
 import ./slip { Slip, allows_all, explanations_are_possible }
 import ./town { Stop }
 
@@ -16,6 +17,101 @@ pub type Verdict = open | explained | contradicted(Clash)
 
 // `marks` has what's on the slip, and what has been penciled in.
 pub data Workings { marks: List<Mark>, verdict: Verdict }
+
+pub fn work_through(slip: Slip, book: Book) -> Workings {
+  claim (result.verdict is :explained) == slip.is_explained_by(book)
+  claim result.marks.size == slip.marks.size
+
+  // Nobody is led astray. If the book can still be filled in to explain the slip, then it isn't
+  // said to contradict it, and every pencil mark is true.
+  claim every filled: Book {
+    if filled.extends(book) and slip.is_explained_by(filled) {
+      result.verdict is not :contradicted(_)
+        and allows_all(result.marks, send(filled, slip.letter).stops)
+    }
+  } by {
+    explanations_are_possible(slip, book, filled)
+  }
+
+  // Even on a disputed slip the pencil invents nothing, and the reason that's given is true.
+  claim is_accounted_for(result.marks, slip, book)
+  claim if result.verdict is :contradicted(clash) { is_shown(clash, result.marks, slip, book) }
+
+  // The pencil goes as far as the rules allow, and the first clash is the one that's reported.
+  claim is_worked_out(result.marks, slip, book)
+  claim if result.verdict is :open {
+    every position in 0..slip.marks.size { is_clear(position, result.marks, slip, book) }
+  }
+
+  claim if result.verdict is :contradicted(clash) { is_first(clash, result.marks, slip, book) }
+
+  // The end of a loop can complete a stop near the start, so the slip is gone over twice.
+  marks = pencil_in(pencil_in(slip.marks, slip, book), slip, book)
+  if slip.is_explained_by(book) { return Workings { marks, verdict: :explained } }
+  clash = find_clash(marks, slip, book) else return Workings { marks, verdict: :open }
+  Workings { marks, verdict: :contradicted(clash) }
+}
+
+fn pencil_in(known: [Mark], slip: Slip, book: Book) -> List<Mark> {
+  proved require known.size == slip.marks.size
+  claim result.size == known.size
+  claim is_loop_closed(result, slip, book)
+  claim if is_loop_closed(known, slip, book) { is_worked_out(result, slip, book) }
+  claim if is_accounted_for(known, slip, book) { is_accounted_for(result, slip, book) }
+  claim every stops: List<Stop> {
+    if slip.could_be(stops, book) and allows_all(known, stops) { allows_all(result, stops) }
+  }
+
+  var marks: List<Mark> = known
+  for position in 0..known.size {
+    invariant if is_accounted_for(known, slip, book) { is_accounted_for(marks, slip, book) }
+    invariant if position < known.size {
+      every done in 0..position { is_carried_on(done, marks, slip, book) }
+    } else {
+      is_loop_closed(marks, slip, book)
+    }
+
+    invariant if is_loop_closed(known, slip, book) { is_loop_closed(marks, slip, book) }
+    invariant if is_loop_closed(known, slip, book) and position == known.size {
+      is_worked_out(marks, slip, book)
+    }
+
+    here = marks[position].stop() else continue
+    after = slip.position_after(position) else continue
+    if marks[after].agrees_with(book.rule(here)) {
+      marks[after] = marks[after].filled_from(book.rule(here))
+    }
+  }
+
+  marks
+}
+
+fn find_clash(marks: [Mark], slip: Slip, book: Book) -> Clash? {
+  proved require marks.size == slip.marks.size
+  claim every stops: List<Stop> {
+    if slip.could_be(stops, book) and allows_all(marks, stops) { result is none }
+  }
+
+  claim if result is some(clash) {
+    is_shown(clash, marks, slip, book) and is_first(clash, marks, slip, book)
+  }
+
+  claim if result is none {
+    every position in 0..marks.size { is_clear(position, marks, slip, book) }
+  }
+
+  for position, mark in marks {
+    invariant every done in 0..position { is_clear(done, marks, slip, book) }
+
+    after = slip.position_after(position) else continue
+    if mark.office == slip.letter.to { return :early_delivery(position) }
+    here = mark.stop() else continue
+    if marks[..position].find(mark) is some(earlier) { return :early_repeat(position, earlier) }
+    if not marks[after].agrees_with(book.rule(here)) { return :wrong_turn(here, after) }
+  }
+
+  none
+}
 
 // The marks keep all that's on the slip, and any other half is what the book says for a whole stop
 // that leads there.
@@ -53,69 +149,140 @@ spec fn is_shown(clash: Clash, marks: [Mark], slip: Slip, book: Book) -> Bool {
   }
 }
 
-pub fn work_through(slip: Slip, book: Book) -> Workings {
-  claim (result.verdict is :explained) == slip.is_explained_by(book)
-  claim result.marks.size == slip.marks.size
+// The rule for this stop has been penciled into the next one, unless they disagree.
+spec fn is_carried_on(position: Size, marks: [Mark], slip: Slip, book: Book) -> Bool {
+  if position >= marks.size { return true }
+  here = marks[position].stop() else return true
+  after = slip.position_after(position) else return true
+  marks[after].extends(book.rule(here)) or not marks[after].agrees_with(book.rule(here))
+}
 
-  // Nobody is led astray. If the book can still be filled in to explain the slip, then it isn't
-  // said to contradict it, and every pencil mark is true.
-  claim every filled: Book {
-    if filled.extends(book) and slip.is_explained_by(filled) {
-      result.verdict is not :contradicted(_)
-        and allows_all(result.marks, send(filled, slip.letter).stops)
+spec fn is_worked_out(marks: [Mark], slip: Slip, book: Book) -> Bool {
+  every position in 0..marks.size { is_carried_on(position, marks, slip, book) }
+}
+
+// The end of a loop has nothing more to add to its start.
+spec fn is_loop_closed(marks: [Mark], slip: Slip, book: Book) -> Bool {
+  is_worked_out(marks, slip, book)
+    or (marks[marks.size - 1].stop() is not none
+      and is_carried_on(marks.size - 1, marks, slip, book))
+}
+
+// Nothing goes wrong as the letter leaves this stop.
+spec fn is_clear(position: Size, marks: [Mark], slip: Slip, book: Book) -> Bool {
+  after = slip.position_after(position) else return true
+  if marks[position].office == slip.letter.to { return false }
+  here = marks[position].stop() else return true
+  marks[after].agrees_with(book.rule(here))
+    and every earlier in 0..position { marks[earlier] != marks[position] }
+}
+
+// Nothing goes wrong before the stop where this clash arises.
+spec fn is_first(clash: Clash, marks: [Mark], slip: Slip, book: Book) -> Bool {
+  any origin in 0..marks.size {
+    (every position in 0..origin { is_clear(position, marks, slip, book) }) and match clash {
+      :wrong_turn(from, position) => marks[origin].stop() == from
+        and slip.position_after(origin) == position
+        and every earlier in 0..origin { marks[earlier] != marks[origin] }
+      :early_delivery(position) => position == origin
+      :early_repeat(position, _) => position == origin
+    }
+  }
+}
+
+// A test letter bears a dispute out. Unless an unfinished rule holds it up on the way, it does just
+// what the dispute says, at just that stop.
+pub proof fn disputes_come_true(slip: Slip, book: Book) {
+  require slip.marks[0].stop() == slip.letter.start
+
+  spec workings = work_through(slip, book)
+  spec journey = send(book, slip.letter)
+  spec held_before = if journey.fate is :held { journey.stops.size } else { slip.marks.size }
+  claim if workings.verdict is :contradicted(:early_delivery(position)) and position < held_before {
+    journey.fate is :delivered and journey.stops.size == position + 1
+  }
+
+  claim if workings.verdict is :contradicted(:early_repeat(position, earlier))
+      and position < held_before {
+    journey.fate == :circling(earlier) and journey.stops.size == position
+  }
+
+  claim if workings.verdict is :contradicted(:wrong_turn(from, position)) {
+    any origin in 0..slip.marks.size {
+      slip.position_after(origin) == position
+        and if origin < held_before {
+          origin < journey.stops.size and journey.stops[origin] == from
+        }
+    }
+  }
+
+  prove every count in 0..slip.marks.size {
+    if every position in 0..count { is_clear(position, workings.marks, slip, book) } {
+      keeps_to(journey, workings.marks, count)
     }
   } by {
-    explanations_are_possible(slip, book, filled)
+    letter_keeps_to_the_pencil(workings.marks, slip, book, journey, count)
   }
-
-  // Even on a disputed slip the pencil invents nothing, and the reason that's given is true.
-  claim is_accounted_for(result.marks, slip, book)
-  claim if result.verdict is :contradicted(clash) { is_shown(clash, result.marks, slip, book) }
-
-  // The end of a loop can complete a stop near the start, so the slip is gone over twice.
-  marks = pencil_in(pencil_in(slip.marks, slip, book), slip, book)
-  if slip.is_explained_by(book) { return Workings { marks, verdict: :explained } }
-  clash = find_clash(marks, slip, book) else return Workings { marks, verdict: :open }
-  Workings { marks, verdict: :contradicted(clash) }
 }
 
-fn pencil_in(known: [Mark], slip: Slip, book: Book) -> List<Mark> {
-  proved require known.size == slip.marks.size
-  claim result.size == known.size
-  claim if is_accounted_for(known, slip, book) { is_accounted_for(result, slip, book) }
-  claim every stops: List<Stop> {
-    if slip.could_be(stops, book) and allows_all(known, stops) { allows_all(result, stops) }
-  }
-
-  var marks: List<Mark> = known
-  for position in 0..known.size {
-    invariant if is_accounted_for(known, slip, book) { is_accounted_for(marks, slip, book) }
-
-    here = marks[position].stop() else continue
-    after = slip.position_after(position) else continue
-    if marks[after].agrees_with(book.rule(here)) {
-      marks[after] = marks[after].filled_from(book.rule(here))
-    }
-  }
-
-  marks
+// The letter makes the stops that are marked, up to and including this position, unless it's held
+// first. The last may be a repeat.
+spec fn keeps_to(journey: Journey, marks: [Mark], position: Size) -> Bool {
+  (every i in 0..min(position + 1, journey.stops.size) { marks[i].stop() == journey.stops[i] })
+    and (position < journey.stops.size
+      or journey.fate is :held
+      or (journey.fate is :circling(back_to)
+        and position == journey.stops.size
+        and marks[position] == marks[back_to]))
 }
 
-fn find_clash(marks: [Mark], slip: Slip, book: Book) -> Clash? {
-  proved require marks.size == slip.marks.size
-  claim every stops: List<Stop> {
-    if slip.could_be(stops, book) and allows_all(marks, stops) { result is none }
+proof fn letter_keeps_to_the_pencil(
+  marks: [Mark],
+  slip: Slip,
+  book: Book,
+  journey: Journey,
+  count: Size,
+) {
+  require is_journey(journey, book, slip.letter)
+  require count < marks.size
+    and marks.size == slip.marks.size
+    and marks[0].stop() == slip.letter.start
+  require is_worked_out(marks, slip, book)
+  require every position in 0..count { is_clear(position, marks, slip, book) }
+  claim keeps_to(journey, marks, count)
+
+  if count > 0 {
+    letter_keeps_to_the_pencil(marks, slip, book, journey, count - 1)
+    prove is_clear(count - 1, marks, slip, book) and is_carried_on(count - 1, marks, slip, book)
+  }
+}
+
+// A slip is only left undecided while its letter is held at an unfinished rule.
+proof fn only_held_letters_are_undecided(slip: Slip, book: Book) {
+  require slip.marks[0].stop() == slip.letter.start
+  require if slip.fate is :delivered { slip.marks[slip.marks.size - 1].office == slip.letter.to }
+
+  spec workings = work_through(slip, book)
+  spec journey = send(book, slip.letter)
+  claim if workings.verdict is :open { journey.fate is :held }
+
+  if workings.verdict is :open {
+    letter_keeps_to_the_pencil(workings.marks, slip, book, journey, slip.marks.size - 1)
+    prove is_clear(slip.marks.size - 1, workings.marks, slip, book)
+    prove journey.fate is :held or journey.stops.size == slip.marks.size
+    prove journey.fate is :held or journey.fate == slip.fate
+  }
+}
+
+// So a full book leaves every slip of a case either explained or disputed.
+pub proof fn full_books_decide_every_slip(puzzle: Puzzle, book: Book, slip: Slip) {
+  require puzzle.slips.has(slip) and book.extends(puzzle.printed)
+  require every stop: Stop {
+    if Int(stop.seal) < book.seal_count { book.next(stop) is not none }
   }
 
-  claim if result is some(clash) { is_shown(clash, marks, slip, book) }
+  claim work_through(slip, book).verdict is not :open
 
-  for position, mark in marks {
-    after = slip.position_after(position) else continue
-    if mark.office == slip.letter.to { return :early_delivery(position) }
-    here = mark.stop() else continue
-    if marks[..position].find(mark) is some(earlier) { return :early_repeat(position, earlier) }
-    if not marks[after].agrees_with(book.rule(here)) { return :wrong_turn(here, after) }
-  }
-
-  none
+  explanations_are_possible(slip, puzzle.solution, puzzle.solution)
+  only_held_letters_are_undecided(slip, book)
 }

@@ -46,6 +46,12 @@ test "the end of a loop fills in its start, and what follows that" {
   expect work_through(slip, book_of(2, "Eb>Bb Bb>Er")).marks == marks("Ar Bb Er D. Eb")
 }
 
+test "a loop that would close at the letter's address is disputed at the stop that it goes back to" {
+  slip = slip_of("Ar .. Cb Fr Eb", :delays, fate: :circling(1))
+  expect work_through(slip, book_of(2, "Eb>D."))
+    == Workings { marks: marks("Ar D. Cb Fr Eb"), verdict: :contradicted(:early_delivery(1)) }
+}
+
 test "a finished book leaves no slip undecided" (docket: Docket, changes: List<(Stop, Stop)>) {
   set_time_limit(2m)
   puzzle = set_puzzle(docket)
