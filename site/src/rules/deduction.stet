@@ -95,34 +95,46 @@ fn common_mark(stops: [Stop]) -> Mark {
 // `rule`.
 pub data Finding { position: Size, next_position: Size, stop: Stop, rule: Mark }
 
-spec fn is_forced(finding: Finding, slip: Slip, book: Book) -> Bool {
+pub spec fn is_forced(finding: Finding, slip: Slip, book: Book) -> Bool {
   every filled: Book {
-    if filled.extends(book) and slip.is_explained_by(filled) {
-      filled.rule(finding.stop).extends(finding.rule)
-    }
+    if filled.extends(book) and slip.is_explained_by(filled) { finding.is_true_of(slip, filled) }
   }
+}
+
+// In this book the slip's letter takes the very step that the finding names, by the rule that it
+// gives.
+pub spec fn Finding.is_true_of(self, slip: Slip, book: Book) -> Bool {
+  stops = send(book, slip.letter).stops
+  @position < stops.size
+    and @next_position < stops.size
+    and stops[@position] == @stop
+    and @stop.office != slip.letter.to
+    and book.next(@stop) == stops[@next_position]
+    and book.rule(@stop).extends(@rule)
 }
 
 // What this slip settles that the book doesn't yet say.
 pub fn findings(slip: Slip, book: Book) -> List<Finding> {
   claim every finding in result { is_forced(finding, slip, book) }
+  claim every finding in result { not book.rule(finding.stop).extends(finding.rule) }
 
   shortlists = shortlist_stops(slip, book)
   var found = List<Finding>()
   for position, shortlist in shortlists {
-    invariant every finding in found { is_forced(finding, slip, book) }
+    invariant every earlier in found { is_forced(earlier, slip, book) }
 
     after = slip.position_after(position) else continue
     [stop] = shortlist else continue
     rule = common_mark(shortlists[after])
     if book.rule(stop).extends(rule) { continue }
+    finding = Finding { position, next_position: after, stop, rule }
     prove every filled: Book {
-      if filled.extends(book) and slip.is_explained_by(filled) { filled.rule(stop).extends(rule) }
+      if filled.extends(book) and slip.is_explained_by(filled) { finding.is_true_of(slip, filled) }
     } by {
       explanations_are_possible(slip, book, filled)
     }
 
-    found.push(Finding { position, next_position: after, stop, rule })
+    found.push(finding)
   }
 
   found

@@ -1,5 +1,5 @@
 import ./book { Book }
-import ./deduction { Finding, findings }
+import ./deduction { Finding, findings, is_forced }
 import ./mark { Mark }
 import ./pencil { work_through }
 import ./puzzle { Puzzle }
@@ -19,7 +19,16 @@ pub fn next_hint(puzzle: Puzzle, book: Book) -> Hint? {
   }
 
   claim if result is some(:lead(lead)) and book.seal_count == puzzle.solution.seal_count {
-    puzzle.solution.extends(book) and is_true(lead, puzzle)
+    puzzle.solution.extends(book) and is_true(lead, puzzle, book)
+  }
+
+  // No wrong rule goes unmentioned, and no hint is about a rule that the player can't change.
+  claim if book.extends(puzzle.printed) {
+    match result {
+      some(:mistake(stop)) => puzzle.printed.rule(stop).is_blank()
+      some(:lead(lead)) => puzzle.printed.rule(lead.finding.stop).is_blank()
+      none => puzzle.solution.extends(book)
+    }
   }
 
   wrong = book.stops().first_where(stop => not puzzle.solution.rule(stop).extends(book.rule(stop)))
@@ -27,19 +36,31 @@ pub fn next_hint(puzzle: Puzzle, book: Book) -> Hint? {
   :lead(try leads(puzzle, book).min_by(lead => (not lead.is_plain, effort(lead, puzzle, book))))
 }
 
-spec fn is_true(lead: Lead, puzzle: Puzzle) -> Bool {
-  puzzle.solution.rule(lead.finding.stop).extends(lead.finding.rule)
+// All that a memo says. The step is on the slip that's named, at the stops that are named. That
+// slip and the book leave no other choice, the book doesn't say so yet, and a plain lead can be
+// read off.
+spec fn is_true(lead: Lead, puzzle: Puzzle, book: Book) -> Bool {
+  slip = puzzle.slips.get(lead.slip) else return false
+  finding = lead.finding
+  marks = work_through(slip, book).marks
+  puzzle.solution.rule(finding.stop).extends(finding.rule)
+    and finding.is_true_of(slip, puzzle.solution)
+    and is_forced(finding, slip, book)
+    and not book.rule(finding.stop).extends(finding.rule)
+    and lead.is_plain
+      == (marks[finding.position].stop() == finding.stop
+        and marks[finding.next_position].extends(finding.rule))
 }
 
 fn leads(puzzle: Puzzle, book: Book) -> List<Lead> {
   claim if puzzle.solution.extends(book) {
-    every lead in result { is_true(lead, puzzle) }
+    every lead in result { is_true(lead, puzzle, book) }
   }
 
   var found = List<Lead>()
   for index, slip in puzzle.slips {
     invariant if puzzle.solution.extends(book) {
-      every lead in found { is_true(lead, puzzle) }
+      every lead in found { is_true(lead, puzzle, book) }
     }
 
     for finding in findings(slip, book) {
