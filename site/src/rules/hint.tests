@@ -1,6 +1,27 @@
-import ./grade { Docket }
+import ./grade { Docket, Grade, cases_per_grade }
 import ./notation { mark, stop }
 import ./setter { set_puzzle }
+
+fn finished_by_hints(puzzle: Puzzle, start: Book) -> Book {
+  var book = start
+  while next_hint(puzzle, book) is some(hint) {
+    :lead(lead) = hint else panic("a right rule was called a mistake")
+    before = book.rule(lead.finding.stop)
+    expect not before.extends(lead.finding.rule)
+    book.write(lead.finding.stop, before.filled_from(lead.finding.rule))
+  }
+
+  book
+}
+
+test "hints alone finish all thousand cases" {
+  set_time_limit(5m)
+  grade = each(Grade.junior, Grade.senior, Grade.registrar, Grade.secretary)
+  for number in 1..=cases_per_grade {
+    puzzle = set_puzzle(Docket { grade, number })
+    expect finished_by_hints(puzzle, puzzle.printed) == puzzle.solution
+  }
+}
 
 // The player begins with some of the right answers, which may have been lucky guesses.
 test "hints alone finish any case" (docket: Docket, head_start: List<(Stop, Bool)>) {
@@ -13,14 +34,7 @@ test "hints alone finish any case" (docket: Docket, head_start: List<(Stop, Bool
     book.write(known, book.rule(known).filled_from(half))
   }
 
-  while next_hint(puzzle, book) is some(hint) {
-    :lead(lead) = hint else panic("a right rule was called a mistake")
-    before = book.rule(lead.finding.stop)
-    expect not before.extends(lead.finding.rule)
-    book.write(lead.finding.stop, before.filled_from(lead.finding.rule))
-  }
-
-  expect book == puzzle.solution
+  expect finished_by_hints(puzzle, book) == puzzle.solution
 }
 
 test "a wrong half is pointed out before anything else" {

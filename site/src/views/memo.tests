@@ -1,5 +1,10 @@
-import test_tabs { css, open_tab }
-import ../playing { all_but_one_rule, cell, rule_in_book, write_rules }
+import test_tabs { BrowserTab, css, open_tab }
+import ../playing { all_but_one_rule, cell, rule_in_book, stops_on_slip, write_rules }
+import ../rules/grade { Docket, Grade }
+import ../rules/journey { send }
+import ../rules/notation { mark }
+import ../rules/puzzle { Puzzle }
+import ../rules/setter { set_puzzle }
 
 with test_tabs
 
@@ -60,4 +65,70 @@ test "a hint tells what's on the slip apart from what has to be worked out" {
   tab.click("Tell me")
   expect tab.texts(css("#slip-3 #memo p"))
     == ["Stop 3 is Fog under blue, and stop 4 can only be Ink under blue."]
+}
+
+test "a memo names the office or the seal that it means, and says whether that's known already" {
+  for (fact, known, words) in [
+    (".r", "..", "can only be sealed in red"),
+    (".b", "F.", "can only be sealed in blue"),
+    (".y", ".y", "is sealed in gold"),
+    (".g", "Hg", "is sealed in green"),
+    ("G.", ".y", "can only be at Gardens"),
+    ("H.", "Hg", "is at Hats"),
+    ("Iy", "I.", "can only be Ink under gold"),
+    ("Dg", ".g", "can only be Delays under green"),
+    ("Eg", "Eg", "is Etiquette under green"),
+  ] {
+    expect state_fact(mark(fact), mark(known)) == words
+  }
+}
+
+// Every true thing that a memo could say about a stop. `label` is how the slip shows it.
+fn true_statements(stop: Stop, label: Str) -> List<Text> {
+  (office, seal) = (stop.office.title, stop.seal.name)
+  (shows_office, shows_seal) = (label.contains(": {office} "), label.ends_with(" under {seal}"))
+  [
+    (shows_office and shows_seal, "{office} under {seal}"),
+    (shows_office, "at {office}"),
+    (shows_seal, "sealed in {seal}"),
+  ].map(((is_shown, fact)) => if is_shown { "is {fact}" } else { "can only be {fact}" })
+}
+
+// Asks for a hint, and checks its words against the real journey of the letter that it's stuck to.
+fn take_true_hint(tab: BrowserTab, puzzle: Puzzle) {
+  tab.click("Hint")
+  [number] = List
+      .filled_by(puzzle.slips.size, index => index + 1)
+      .filter(number => tab.count(css("#slip-{number} #memo")) == 1)
+    else panic("there's no memo")
+  journey = send(puzzle.solution, puzzle.slips[number - 1].letter)
+  labels = stops_on_slip(tab, number)
+  ringed = tab.texts(css("#slip-{number} .hinted .position")).filter_map(text => text.to_int())
+  [low, high] = ringed else panic("a step has two stops")
+  closes_loop = tab.has_text(css("#memo"), "step from stop {high} to stop {low}")
+  (from, to) = if closes_loop { (high, low) } else { (low, high) }
+  expect tab.has_text(css("#memo"), "step from stop {from} to stop {to}")
+  expect journey.stop_after(from) == journey.stops[to - 1]
+
+  tab.click("Tell me")
+  origin = true_statements(journey.stops[from - 1], labels[from - 1])[0]
+  sentences = true_statements(journey.stops[to - 1], labels[to - 1])
+    .map(target => "Stop {from} {origin}, and stop {to} {target}.")
+  expect sentences.has(tab.texts(css("#memo p")).join(""))
+  tab.click("Write it in")
+}
+
+test "every memo is true, from the first hint to the closed case" {
+  set_time_limit(2m)
+  grade = each(Grade.junior, Grade.senior, Grade.registrar, Grade.secretary)
+  puzzle = set_puzzle(Docket { grade, number: 2 })
+  tab = open_tab("/?case={grade.name}-2")
+  var taken = 0
+  while not tab.is_visible("Case closed") {
+    expect taken < 2 * puzzle.printed.unfinished().size
+    take_true_hint(tab, puzzle)
+    taken += 1
+  }
+
+  expect tab.is_visible("Solved with {taken} hints.")
 }
