@@ -76,3 +76,15 @@ test "a slip's letter can be tested, and testing it again starts it over" {
   tab.click("Test the letter on slip 3")
   expect trail(tab) == "F" and fate(tab) == "On its way to Clocks…"
 }
+
+test "a letter under gold or green follows that seal's rule, and no other" {
+  tab = open_tab("/?case=secretary-1")
+  write_rules(tab, "Ag>By By>Cg Cg>Fy Ay>Dg Dg>Gg")
+  send_test_letter(tab, "Ag", :fog)
+  wait(5s)
+  expect trail(tab) == "ABCF" and fate(tab) == "Delivered to Fog under gold, after 3 hops."
+  expect tab.count(css("#trail .wax-green")) == 2 and tab.count(css(".envelope .wax-gold")) == 1
+  send_test_letter(tab, "Ay", :ink)
+  wait(5s)
+  expect trail(tab) == "ADG" and fate(tab).starts_with("Held at Gardens under green.")
+}

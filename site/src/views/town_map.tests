@@ -38,3 +38,14 @@ test "pressing a ministry goes through its rules, starting with a blank one" {
   tab.click(css("#ministry-fog"))
   expect tab.is_visible("When Fog gets a red seal…")
 }
+
+test "gold and green rules get arrows in their own colors" {
+  tab = open_tab("/?case=secretary-1")
+  write_rules(tab, "Ar>Bb Ab>Br Ay>Bg Ag>By")
+  expect tab.count(css("#arrow-anchors-gold .tail.wax-gold, #arrow-anchors-gold .head.wax-green"))
+    == 2
+  expect tab.count(css("#arrow-anchors-green .tail.wax-green, #arrow-anchors-green .head.wax-gold"))
+    == 2
+  expect tab.attribute(css("#arrow-anchors-green"), "transform")
+    == "translate(62 62) rotate(0) translate(0 40)"
+}
