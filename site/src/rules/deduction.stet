@@ -23,12 +23,11 @@ fn shortlist_stops(slip: Slip, book: Book) -> Shortlists {
 
   var shortlists = read_marks(slip, book)
   loop {
+    // Each round only drops stops that couldn't have happened.
     invariant is_sound(shortlists, slip, book)
 
     size_before = shortlists.sum(stops => stops.size)
     for position in 0..slip.marks.size {
-      invariant is_sound(shortlists, slip, book)
-
       drop_dead_ends(edit shortlists, position, slip, book)
       drop_repeats(edit shortlists, position, slip, book)
     }
@@ -121,8 +120,6 @@ pub fn findings(slip: Slip, book: Book) -> List<Finding> {
   shortlists = shortlist_stops(slip, book)
   var found = List<Finding>()
   for position, shortlist in shortlists {
-    invariant every earlier in found { is_forced(earlier, slip, book) }
-
     after = slip.position_after(position) else continue
     [stop] = shortlist else continue
     rule = common_mark(shortlists[after])

@@ -28,9 +28,7 @@ pub fn Docket.from_code(code: Str) -> Docket? {
 pub fn Docket.title(self) -> Text { "{@grade.title}, case {@number}" }
 
 // So no two cases share a link, or a place in storage.
-pub proof fn codes_read_back(docket: Docket) {
-  claim Docket.from_code(docket.code()) == docket
-}
+pub proof fn codes_read_back(docket: Docket) { claim Docket.from_code(docket.code()) == docket }
 
 test "a docket's code reads back" (docket: Docket) {
   expect Docket.from_code(docket.code()) == docket

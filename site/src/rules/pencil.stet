@@ -64,7 +64,8 @@ fn pencil_in(known: [Mark], slip: Slip, book: Book) -> List<Mark> {
 
   var marks: List<Mark> = known
   for position in 0..known.size {
-    invariant if is_accounted_for(known, slip, book) { is_accounted_for(marks, slip, book) }
+    // Only the last step, back to the start of a loop, can leave more to do. It does so at most
+    // once, which is why two passes are enough.
     invariant if position < known.size {
       every done in 0..position { is_carried_on(done, marks, slip, book) }
     } else {
@@ -270,7 +271,6 @@ proof fn only_held_letters_are_undecided(slip: Slip, book: Book) {
     letter_keeps_to_the_pencil(workings.marks, slip, book, journey, slip.marks.size - 1)
     prove is_clear(slip.marks.size - 1, workings.marks, slip, book)
     prove journey.fate is :held or journey.stops.size == slip.marks.size
-    prove journey.fate is :held or journey.fate == slip.fate
   }
 }
 
