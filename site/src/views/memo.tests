@@ -45,6 +45,16 @@ test "a wrong rule is pointed out, even if no slip disputes it yet" {
   expect rule_in_book(tab, "Hr") == "Hats under red: blank"
 }
 
+test "a wrong rule is named by its own seal, and opened" {
+  (rule, seal) = each(("Ay>Br", "gold"), ("Ag>Br", "green"))
+  tab = open_tab("/?case=secretary-1")
+  write_rules(tab, rule)
+  tab.click("Close the rule")
+  tab.click("Hint")
+  expect tab.texts(css("#memo p")) == ["Your rule for Anchors under {seal} isn't right."]
+  expect tab.is_visible("When Anchors gets a {seal} seal…")
+}
+
 test "a hint goes when it's dismissed, or when the book changes" {
   tab = open_tab("/")
   tab.click("Hint")
