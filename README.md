@@ -26,19 +26,31 @@ The brief left these open, and they were decided here:
 
 ### Proved
 
-- **The same office and seal always give the same result.** A letter's journey follows the book's one rule for each pair. No rule can name an office that isn't a neighbor, or a seal that isn't in use. Which offices are neighbors is only tested.
+- **The same office and seal always give the same result.** A letter's journey follows the book's one rule for each pair. A rule can name any office that one of the twelve tubes leads to and any seal that's in use, and nothing else.
 - **A letter circles forever exactly when it repeats an office with the same seal.** One that repeats is still undelivered and moving after any number of hops, and any other has stopped. Working out a journey always ends.
-- **Every case has exactly one solution, and its slips exercise every blank rule.** The setter's work is checked each time that a case is opened, and it's proved that only such a case can pass the check.
-- **The test for a closed case passes for that solution, and for no other book** that keeps the printed rules. Nothing that's entered or loaded from storage can change a printed rule.
-- **Slips don't mislead.** One is judged explained exactly when the book sends its letter as it says. While the book can still be finished so as to explain a slip, that slip isn't disputed and its pencil marks are true.
-- **Hints don't lie.** A rule that's called wrong is wrong, and a rule that's suggested is right.
+- **A case that passes the setter's check has exactly one solution, and its slips exercise every blank rule.** Each slip's first mark is where its letter was posted, a delivery's last mark is whole, and so is every printed rule.
+- **What's written reaches the book.** A lawful rule that's entered in a blank, or erased from it, changes that rule and no other. Nothing that's entered or loaded from storage can change a printed rule.
+- **Every case can be closed,** by entering the solution's rule in each blank. The test for a closed case passes for that solution, and for no other book that keeps the printed rules.
+- **Slips don't mislead.** One is judged explained exactly when the book sends its letter as it says. While the book can still be finished so as to explain a slip, that slip isn't disputed and its pencil marks are true. A full book leaves every slip explained or disputed.
+- **A dispute's reason is true.** It shows in the slip's marks, at the stops that it names, and each pencil mark comes from the book's rule for a stop that leads there. Unless an unfinished rule holds it up first, a test letter does just what the dispute says.
+- **Hints don't lie.** A rule that's called wrong is wrong, and a wrong rule is pointed out before any other hint. A rule that's suggested is right, is news, and is forced by the book and the slip that's named. That slip's letter really takes the step between the two stops that are named. No hint is about a printed rule.
+- **No two cases share a code,** which is what a link and saved work name a case by.
+- **Start over only runs after a yes** to a question. This one relies on Stet's experimental model of a page.
+
+### Where the proofs stop
+
+Apart from Start over, they're about the values in site/src/rules. They don't cover the code that passes a click or a key to those rules, or that turns a slip, a dispute or a hint into words and pictures. So "one solution" holds for the player only if the page draws each slip's marks, address and loop, and the printed rules, as they are. That's tested.
+
+The setter isn't proved. Its work is checked each time that a case is opened, and it tries again until a case passes.
 
 ### Only tested
 
 - That the setter finds a case at all. The tests set all 1,000, and check them against their grades. For fifteen, a separate brute-force search confirms that there's one solution.
-- That there's always a hint, and that hints alone finish a case, one slip at a time and with no guessing.
-- That a full book leaves every slip either explained or disputed.
-- All that the page draws and does: its words, the map, the test letter's travels, writing rules, Undo, the keys, saving, two tabs at once, and fitting a phone.
+- That cases stay as they were published. All 1,000 are pinned, by a fingerprint for each grade.
+- That an unfinished book with no mistakes always gets a hint. Hints alone finish all 1,000 cases, one slip at a time and with no guessing, and a sample of them from part way through.
+- That the page shows the certified case, that writing its rules closes it, and that every memo on the way through is true. Each is tried on one case of each grade.
+- That writing, Undo, Redo, Start over and reloading agree with a plain model, over 400 random steps.
+- All else that the page draws and does: its other words, the map, the test letter's travels, the keys, saving, two tabs at once, and fitting a phone.
 
 To check it all, run `stet prove --thorough` and `stet test --thorough --scripts`.
 
@@ -48,6 +60,6 @@ To check it all, run `stet prove --thorough` and `stet test --thorough --scripts
 - site/src/state has the open case, the saved work, the test letter, hints and keys.
 - site/src/views has what's drawn, each with its styles and its page tests.
 
-A case is generated from its number, and saved work refers to it by that number. So a change to the setter, the deductions or the grades changes the cases under people's work. Tests pin a few of them to warn of that.
+A case is generated from its number, and saved work refers to it by that number. So a change to the setter, the deductions or the grades changes the cases under people's work. The fingerprints in setter.tests fail if any case changes.
 
 The page uses Stet's look, icons, data table, dialogs, tabs, toasts, tooltips, shortcuts and undo. It leaves two parts that might have fit. The data table's `grid` edits typed values in place, while a rule here is chosen from buttons and can be opened from a slip or the map, so only its `cells` is used, for the arrow keys. The shortcuts' `Sheet` lists every command, which would be thirteen lines for "A to I" and "1 to 4", so the help uses `KeyCaps`.
