@@ -40,6 +40,18 @@ test "Undo doesn't reach into another case, or over another tab's work" {
   expect tab.is_disabled("Undo")
 }
 
+test "shredded rules can still be brought back after another tab has worked on another case" {
+  tab = open_tab("/")
+  write_rules(tab, "Ar>Bb Dr>Eb")
+  tab.click("Start over")
+  tab.click("Shred them")
+  write_rules(open_tab("/?case=senior-1"), "Cr>Bb")
+  wait(1s)
+  expect tab.is_enabled("Undo")
+  tab.click("Undo")
+  expect tab.texts(css("#written")) == ["2 of 14 rules written"]
+}
+
 test "the help opens and closes, and keys don't write behind it" {
   tab = open_tab("/")
   write_rules(tab, "Ar>.b")
