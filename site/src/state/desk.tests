@@ -1,6 +1,6 @@
 import random { Rng }
-import test_tabs { BrowserTab, open_tab }
-import ../playing { cell, rule_in_book }
+import test_tabs { BrowserTab, open_tab, wait }
+import ../playing { cell, rule_in_book, write_rules }
 
 with test_tabs
 
@@ -111,4 +111,35 @@ test "writing, Undo, Redo, Start over and reloading agree with a plain list of v
     expect tab.is_enabled("Redo") == (model.current < model.versions.size - 1)
     expect tab.is_enabled("Start over") == Blank.all.any(blank => model.rule(blank) != Mark {})
   }
+}
+
+// All that another tab can save.
+type Save = rule | erasure | shredding | undoing | hint
+
+test "Undo and Redo last until another tab changes this case's rules, and no longer" {
+  set_time_limit(2m)
+  save = each(Save.rule, Save.erasure, Save.shredding, Save.undoing, Save.hint)
+  code = each("junior-1", "junior-2")
+  (tab, other) = (open_tab("/?case=junior-1"), open_tab("/?case={code}"))
+  write_rules(other, "Br>Ab")
+  write_rules(tab, "Ar>Bb")
+  tab.click("Undo")
+  match save {
+    :rule => write_rules(other, "Br>C.")
+    :erasure => other.click("Erase")
+    :shredding => {
+      other.click("Start over")
+      other.click("Shred them")
+    }
+    :undoing => {
+      write_rules(other, "Br>C. Br>.r")
+      other.click("Undo")
+    }
+    :hint => other.click("Hint")
+  }
+
+  wait(1s)
+  are_rules_untouched = code != "junior-1" or save is :hint
+  expect tab.is_enabled("Undo") == are_rules_untouched
+  expect tab.is_enabled("Redo") == are_rules_untouched
 }
