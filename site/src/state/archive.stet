@@ -11,12 +11,7 @@ pub data CaseFile { entries: List<Entry> = [], hints_taken: Size = 0, is_closed:
 data Archive { files: Map<Text, CaseFile> = Map() }
 Archive is Json
 
-// Counts the times that another tab has saved.
-pub var outside_changes = 0
-
-live archive =
-  storage.slot("nine-ministries.files", Archive {}, on.outside_change: @outside_changes += 1)
-
+live archive = storage.slot("nine-ministries.files", Archive {})
 live bookmark = storage.slot("nine-ministries.last-case", "")
 
 pub live last_docket = Docket.from_code(@bookmark.value)

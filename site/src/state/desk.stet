@@ -20,7 +20,9 @@ pub live file = archive.file_for(@docket)
 // The stop whose rule is open for writing.
 pub var selected: Stop? = none
 
+// Undo's steps, and the case and the entries that they lead up to.
 var history = History<List<Entry>>.new()
+var last_saved: (Docket, List<Entry>)? = none
 pub live can_undo = @history.can_undo()
 pub live can_redo = @history.can_redo()
 
@@ -50,9 +52,9 @@ task open_case {
 
 // Undo must never put back another case's entries, or erase what another tab has written.
 task forget_history {
-  restart on @docket, archive.outside_changes
+  restart on @docket, @file.entries
 
-  @history.clear()
+  if @last_saved != (@docket, @file.entries) { @history.clear() }
 }
 
 pub fn address_of(wanted: Docket) -> Href { "?case={wanted.code()}" }
@@ -96,6 +98,7 @@ pub fn redo() {
 fn save_entries(entries: List<Entry>) {
   solves_it = @puzzle.is_solved_by(fill_in(@puzzle.printed, entries))
   archive.save(@docket, CaseFile { ..@file, entries, is_closed: @file.is_closed or solves_it })
+  @last_saved = (@docket, entries)
   if solves_it {
     @selected = none
     Window.focus("certificate")
