@@ -3,6 +3,8 @@ import ../playing { rule_in_book, write_rules }
 
 with test_tabs
 
+const files_key = "nine-ministries.files"
+
 test "the address names the case, and work on it outlasts a reload" {
   tab = open_tab("/")
   expect tab.address() == "/?case=junior-1"
@@ -41,11 +43,21 @@ test "two tabs share their work, and each stays on its own case" {
   expect first.texts(css("#docket")) == ["Junior Clerk, case 1"]
 }
 
+test "a hint in a tab that slept through another's work doesn't erase that work" {
+  tab = open_tab("/")
+  other = open_tab("/", browser: "out of earshot")
+  write_rules(other, "Ar>Bb Dr>Eb")
+  tab.store(:local, files_key, other.stored(:local, files_key), is_heard: false)
+  tab.click("Hint")
+  tab.reload()
+  expect tab.texts(css("#written")) == ["2 of 14 rules written"]
+}
+
 test "saved entries that break the rules are left out" {
   tab = open_blank_tab()
   tab.store(
     :local,
-    "nine-ministries.files",
+    files_key,
     `{"files":{"junior-1":{"entries":[`
       + `{"stop":{"office":"anchors","seal":"red"},"rule":{"office":"ink"}},`
       + `{"stop":{"office":"clocks","seal":"red"},"rule":{"office":"bells"}},`
