@@ -1,5 +1,7 @@
-import test_tabs { css, open_blank_tab, open_tab, wait }
+import test_tabs { BrowserTab, css, open_blank_tab, open_tab, wait }
 import ../playing { rule_in_book, write_rules }
+import ../rules/entries { with_rule }
+import ../rules/notation { mark, stop }
 
 with test_tabs
 
@@ -51,6 +53,56 @@ test "a hint in a tab that slept through another's work doesn't erase that work"
   tab.click("Hint")
   tab.reload()
   expect tab.texts(css("#written")) == ["2 of 14 rules written"]
+}
+
+// Every way that the page can save, and what it makes of a rule for "Ar" that it finds as "Db".
+table Move    | leaves: Str | hints: Int {
+  send        | "Bb"        | 0
+  reseal      | "Dr"        | 0
+  erase       | ".."        | 0
+  undo        | "Db"        | 0
+  redo        | "Db"        | 0
+  shred_undo  | "Db"        | 0
+  ask_hint    | "Db"        | 1
+  follow_hint | ".."        | 0
+}
+
+fn Move.make(self, tab: BrowserTab) {
+  match self {
+    :send => tab.click("Send to Bells")
+    :reseal => tab.click("Reseal in red")
+    :erase => tab.click("Erase")
+    :undo => tab.click("Undo")
+    :redo => tab.click("Redo")
+    :shred_undo => for label in ["Start over", "Shred them", "Undo"] { tab.click(label) }
+    :ask_hint => tab.click("Hint")
+    :follow_hint => tab.click("Erase it")
+  }
+}
+
+fn archive_with(rule: Str, hints_taken: Size) -> Archive {
+  entries = with_rule([Entry { stop: stop("Hr"), rule: mark("Er") }], stop("Ar"), mark(rule))
+  file = CaseFile { entries, hints_taken, is_closed: true }
+  Archive { files: Map.of(["junior-1"], code => (code, copy file)) }
+}
+
+test "every move builds on the newest saved work, even if this tab hasn't heard of it" {
+  move = Move.all[each(0..Move.all.size)]
+  tab = open_tab("/")
+  write_rules(tab, "Ar>Dr")
+  tab.click("Undo")
+  if move is :follow_hint { tab.click("Hint") }
+  tab.store(:local, files_key, json.encode(archive_with("Db", 5)), is_heard: false)
+  move.make(tab)
+  expect tab.stored(:local, files_key) == json.encode(archive_with(move.leaves, 5 + move.hints))
+}
+
+test "a tab catches up when it's looked at again" {
+  tab = open_tab("/")
+  tab.hide()
+  tab.store(:local, files_key, json.encode(archive_with("Db", 0)), is_heard: false)
+  tab.show()
+  expect rule_in_book(tab, "Ar") == "Anchors under red: to Delays under blue"
 }
 
 test "saved entries that break the rules are left out" {
