@@ -16,14 +16,26 @@ live bookmark = storage.slot("nine-ministries.last-case", "")
 
 pub live last_docket = Docket.from_code(@bookmark.value)
 
+// A tab that's frozen, or kept for the Back button, doesn't hear what the others save.
+task catch_up {
+  loop {
+    await Window.wait_for(["visibilitychange"])
+    @archive.read_again()
+  }
+}
+
 pub fn remember(docket: Docket) { @bookmark.set(docket.code()) }
 
 pub fn file_for(docket: Docket) -> CaseFile {
   @archive.value.files.get(docket.code()) else CaseFile {}
 }
 
-pub fn save(docket: Docket, file: CaseFile) {
-  @archive.change(it => it.files[docket.code()] = copy file)
+// This is the only way to save. It starts from the newest file, so it can't put back an old one.
+pub fn change(docket: Docket, make_change: fn(edit CaseFile)) {
+  @archive.read_again()
+  var file = file_for(docket)
+  make_change(edit file)
+  if file != file_for(docket) { @archive.change(it => it.files[docket.code()] = copy file) }
 }
 
 pub fn first_unclosed(grade: Grade) -> Docket? {

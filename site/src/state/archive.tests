@@ -127,3 +127,18 @@ test "a case can still be played when nothing can be saved" {
   write_rules(tab, "Ar>Bb Dr>Eb")
   expect tab.texts(css("#written")) == ["2 of 14 rules written"]
 }
+
+test "work that couldn't be saved is still there when the tab is looked at again" {
+  tab = open_tab("/")
+  write_rules(tab, "Ar>Bb")
+  tab.set_storage_full(true)
+  write_rules(tab, "Dr>Eb")
+  tab.hide()
+  tab.show()
+  expect tab.texts(css("#written")) == ["2 of 14 rules written"]
+  expect tab.is_visible("Your changes couldn't be saved on this device.")
+  tab.set_storage_full(false)
+  write_rules(tab, "Eb>Fr")
+  tab.reload()
+  expect tab.texts(css("#written")) == ["3 of 14 rules written"]
+}

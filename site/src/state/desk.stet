@@ -9,7 +9,7 @@ import ../rules/mark { Mark }
 import ../rules/pencil { work_through }
 import ../rules/setter { set_puzzle }
 import ../rules/town { Office, Seal, Stop }
-import ./archive { CaseFile }
+import ./archive
 
 const first_docket = Docket { grade: :junior, number: 1 }
 
@@ -50,10 +50,14 @@ task open_case {
   archive.remember(@docket)
 }
 
-// Undo must never put back another case's entries, or erase what another tab has written.
-task forget_history {
+task watch_history {
   restart on @docket, @file.entries
 
+  forget_stale_history()
+}
+
+// Undo must never put back another case's entries, or erase what another tab has written.
+fn forget_stale_history() {
   if @last_saved != (@docket, @file.entries) { @history.clear() }
 }
 
@@ -73,53 +77,52 @@ pub fn select_in(office: Office) {
   }
 }
 
-pub fn write(stop: Stop, rule: Mark) {
-  if is_printed(stop) or not is_lawful(@book.seal_count, stop, rule) { return }
-  if rule == @book.rule(stop) { return }
-  @history.record(@file.entries)
-  save_entries(with_rule(@file.entries, stop, rule))
+// `rewrite` is given the rule as it stands, which another tab may have changed since it was drawn.
+pub fn write(stop: Stop, rewrite: fn(Mark) -> Mark) {
+  if is_printed(stop) { return }
+  revise(entries => {
+    rule = rewrite(@book.rule(stop))
+    if rule == @book.rule(stop) or not is_lawful(@book.seal_count, stop, rule) { return }
+    @history.record(entries)
+    entries = with_rule(entries, stop, rule)
+  })
 }
 
 pub fn start_over() {
-  @history.record(@file.entries)
-  save_entries([])
+  revise(entries => @history.change(edit entries, it => it.clear()))
 }
 
-pub fn undo() {
-  var entries = copy @file.entries
-  if @history.undo(edit entries) { save_entries(entries) }
-}
+pub fn undo() { revise(entries => @history.undo(edit entries)) }
 
-pub fn redo() {
-  var entries = copy @file.entries
-  if @history.redo(edit entries) { save_entries(entries) }
-}
+pub fn redo() { revise(entries => @history.redo(edit entries)) }
 
-fn save_entries(entries: List<Entry>) {
-  solves_it = @puzzle.is_solved_by(fill_in(@puzzle.printed, entries))
-  archive.save(@docket, CaseFile { ..@file, entries, is_closed: @file.is_closed or solves_it })
-  @last_saved = (@docket, entries)
-  if solves_it {
-    @selected = none
-    Window.focus("certificate")
-  }
+fn revise(make_change: fn(edit List<Entry>)) {
+  archive.change(@docket, newest => {
+    forget_stale_history()
+    make_change(edit newest.entries)
+    if newest.entries == @file.entries { return }
+    @last_saved = (@docket, newest.entries)
+    if @puzzle.is_solved_by(fill_in(@puzzle.printed, newest.entries)) {
+      newest.is_closed = true
+      @selected = none
+      Window.focus("certificate")
+    }
+  })
 }
 
 pub fn write_office(office: Office?) {
   stop = @selected else return
-  write(stop, Mark { ..@book.rule(stop), office })
+  write(stop, rule => Mark { ..rule, office })
 }
 
 pub fn write_seal(seal: Seal?) {
   stop = @selected else return
-  write(stop, Mark { ..@book.rule(stop), seal })
+  write(stop, rule => Mark { ..rule, seal })
 }
 
 pub fn erase() {
   stop = @selected else return
-  write(stop, Mark {})
+  write(stop, _ => Mark {})
 }
 
-pub fn count_hint() {
-  archive.save(@docket, CaseFile { ..@file, hints_taken: @file.hints_taken + 1 })
-}
+pub fn count_hint() { archive.change(@docket, newest => newest.hints_taken += 1) }

@@ -25,11 +25,8 @@ pub fn ask() {
 
 pub fn follow() {
   match @hint else return {
-    :mistake(stop) => desk.write(stop, Mark {})
-    :lead(lead) => {
-      stop = lead.finding.stop
-      desk.write(stop, desk.book.rule(stop).filled_from(lead.finding.rule))
-    }
+    :mistake(stop) => desk.write(stop, _ => Mark {})
+    :lead(lead) => desk.write(lead.finding.stop, rule => rule.filled_from(lead.finding.rule))
   }
 }
 
