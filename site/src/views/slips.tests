@@ -57,6 +57,17 @@ test "a dispute says when a letter would arrive early, or circle" {
     == ["Your book has stop 3 repeat stop 1, so it would circle from there."]
 }
 
+// No tube runs from Anchors to Fog, so this letter's second stop can't be Fog. It would only get
+// there from the end of its loop. The rule for Fog under red is printed.
+test "a dispute that comes of the rule that closes a loop names that rule" {
+  tab = open_tab("/?case=junior-133")
+  write_rules(tab, "Er>Fr")
+  expect stops_on_slip(tab, 4)[..2] == ["Stop 1: Anchors under red", "Stop 2: Fog under red"]
+  expect tab.texts(css("#slip-4 .clash")) == [
+    "Your book sends it round again from Etiquette under red, and then sends it on from Fog under red in a way that doesn't fit stop 3.",
+  ]
+}
+
 test "a whole stop opens its rule, and lights up wherever else it appears" {
   tab = open_tab("/")
   expect tab.is_disabled(css("#slip-1 .stop:nth-child(2) .postmark"))
