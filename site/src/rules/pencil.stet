@@ -37,6 +37,13 @@ pub fn work_through(slip: Slip, book: Book) -> Workings {
   claim is_accounted_for(result.marks, slip, book)
   claim if result.verdict is :contradicted(clash) { is_shown(clash, result.marks, slip, book) }
 
+  // The reason is true of the letter too, whichever way it crosses the gaps in the book.
+  claim every stops: List<Stop> {
+    if result.verdict is :contradicted(clash) and could_begin(stops, slip, book) {
+      befalls(clash, stops, slip, book)
+    }
+  }
+
   // The pencil goes as far as the rules allow, and the first clash is the one that's reported.
   claim is_worked_out(result.marks, slip, book)
   claim if result.verdict is :open {
@@ -147,6 +154,32 @@ spec fn is_shown(clash: Clash, marks: [Mark], slip: Slip, book: Book) -> Bool {
     :early_repeat(position, earlier) => earlier < position < marks.size
       and marks[position].stop() is not none
       and marks[position] == marks[earlier]
+  }
+}
+
+// A letter could set out by these stops, and keep to both the slip and the book so far.
+spec fn could_begin(stops: [Stop], slip: Slip, book: Book) -> Bool {
+  stops.size <= slip.marks.size
+    and (every i in 0..stops.size { slip.marks[i].allows(stops[i]) })
+    and (every i in 1..stops.size { book.permits(stops[i - 1], stops[i]) })
+}
+
+// A letter that sets out by these stops does what the clash says, if it gets that far.
+spec fn befalls(clash: Clash, stops: [Stop], slip: Slip, book: Book) -> Bool {
+  match clash {
+    :wrong_turn(from, position) => any origin in 0..slip.marks.size {
+      slip.position_after(origin) == position
+        and if origin < stops.size {
+          stops[origin] == from
+            and if position < stops.size { not book.rule(from).allows(stops[position]) }
+        }
+    }
+    :early_delivery(position) => if position < stops.size {
+      stops[position].office == slip.letter.to
+    }
+    :early_repeat(position, earlier) => if position < stops.size {
+      earlier < position and stops[position] == stops[earlier]
+    }
   }
 }
 
