@@ -32,7 +32,7 @@ The brief left these open, and they were decided here:
 - **What's written reaches the book.** A lawful rule that's entered in a blank, or erased from it, changes that rule and no other. Nothing that's entered or loaded from storage can change a printed rule.
 - **Every case can be closed,** by entering the solution's rule in each blank. The test for a closed case passes for that solution, and for no other book that keeps the printed rules.
 - **Slips don't mislead.** One is judged explained exactly when the book sends its letter as it says. While the book can still be finished so as to explain a slip, that slip isn't disputed and its pencil marks are true. A full book leaves every slip explained or disputed.
-- **A dispute's reason is true.** It shows in the slip's marks, at the stops that it names, and each pencil mark comes from the book's rule for a stop that leads there. Unless an unfinished rule holds it up first, a test letter does just what the dispute says.
+- **A dispute's reason is true.** It shows in the slip's marks, at the stops that it names, and each pencil mark comes from the book's rule for a stop that leads there. Unless an unfinished rule holds it up first, a test letter does just what the dispute says. So does any letter that keeps to the slip and the book as far as that stop, however it crosses the gaps. The exception is a dispute that sends a complaint's letter "round again", which names the rule that closes the loop. That rule really is penciled into the loop, but it's only tested that it's named no more often than it's needed.
 - **Hints don't lie.** A rule that's called wrong is wrong, and a wrong rule is pointed out before any other hint. A rule that's suggested is right, is news, and is forced by the book and the slip that's named. That slip's letter really takes the step between the two stops that are named. No hint is about a printed rule.
 - **No two cases share a code,** which is what a link and saved work name a case by.
 - **Start over only runs after a yes** to a question. This one relies on Stet's experimental model of a page.

@@ -13,7 +13,11 @@ pub type Clash =
   | early_delivery(position: Size)
   | early_repeat(position: Size, earlier: Size)
 
-pub type Verdict = open | explained | contradicted(Clash)
+// When the letter meets a clash. On a complaint, it may take the rule that closes the loop to bring
+// one about. That's the rule for `from`, which is the slip's last stop.
+pub type Lap = first | second(from: Stop)
+
+pub type Verdict = open | explained | contradicted(Clash, Lap)
 
 // `marks` has what's on the slip, and what has been penciled in.
 pub data Workings { marks: List<Mark>, verdict: Verdict }
@@ -26,7 +30,7 @@ pub fn work_through(slip: Slip, book: Book) -> Workings {
   // said to contradict it, and every pencil mark is true.
   claim every filled: Book {
     if filled.extends(book) and slip.is_explained_by(filled) {
-      result.verdict is not :contradicted(_)
+      result.verdict is not :contradicted(..)
         and allows_all(result.marks, send(filled, slip.letter).stops)
     }
   } by {
@@ -35,13 +39,21 @@ pub fn work_through(slip: Slip, book: Book) -> Workings {
 
   // Even on a disputed slip the pencil invents nothing, and the reason that's given is true.
   claim is_accounted_for(result.marks, slip, book)
-  claim if result.verdict is :contradicted(clash) { is_shown(clash, result.marks, slip, book) }
+  claim if result.verdict is :contradicted(clash, _) { is_shown(clash, result.marks, slip, book) }
 
-  // The reason is true of the letter too, whichever way it crosses the gaps in the book.
+  // On the first lap it's true of the letter too, whichever way that crosses the gaps in the book.
   claim every stops: List<Stop> {
-    if result.verdict is :contradicted(clash) and could_begin(stops, slip, book) {
+    if result.verdict is :contradicted(clash, :first) and could_begin(stops, slip, book) {
       befalls(clash, stops, slip, book)
     }
+  }
+
+  // A second lap starts from the slip's last stop, by a rule that has been penciled into the loop.
+  claim if result.verdict is :contradicted(_, :second(from)) {
+    slip.fate is :circling(back_to)
+      and result.marks[slip.marks.size - 1].stop() == from
+      and not slip.marks[back_to].extends(book.rule(from))
+      and result.marks[back_to].extends(book.rule(from))
   }
 
   // The pencil goes as far as the rules allow, and the first clash is the one that's reported.
@@ -50,48 +62,63 @@ pub fn work_through(slip: Slip, book: Book) -> Workings {
     every position in 0..slip.marks.size { is_clear(position, result.marks, slip, book) }
   }
 
-  claim if result.verdict is :contradicted(clash) { is_first(clash, result.marks, slip, book) }
+  claim if result.verdict is :contradicted(clash, _) { is_first(clash, result.marks, slip, book) }
 
-  // The end of a loop can complete a stop near the start, so the slip is gone over twice.
-  marks = pencil_in(pencil_in(slip.marks, slip, book), slip, book)
+  first_lap = pencil_in(slip.marks, slip, book)
+  marks = go_round_again(first_lap, slip, book)
   if slip.is_explained_by(book) { return Workings { marks, verdict: :explained } }
   clash = find_clash(marks, slip, book) else return Workings { marks, verdict: :open }
-  Workings { marks, verdict: :contradicted(clash) }
+  if first_lap[first_lap.size - 1].stop() is some(last)
+      and find_clash(first_lap, slip, book) != clash {
+    return Workings { marks, verdict: :contradicted(clash, :second(last)) }
+  }
+
+  Workings { marks, verdict: :contradicted(clash, :first) }
 }
 
+// Goes from the first stop to the last, and leaves out any step back to the start of a loop.
 fn pencil_in(known: [Mark], slip: Slip, book: Book) -> List<Mark> {
   proved require known.size == slip.marks.size
   claim result.size == known.size
-  claim is_loop_closed(result, slip, book)
-  claim if is_loop_closed(known, slip, book) { is_worked_out(result, slip, book) }
+  claim every position in 0..known.size { result[position].extends(known[position]) }
+  claim every position in 0..known.size - 1 { is_carried_on(position, result, slip, book) }
   claim if is_accounted_for(known, slip, book) { is_accounted_for(result, slip, book) }
   claim every stops: List<Stop> {
     if slip.could_be(stops, book) and allows_all(known, stops) { allows_all(result, stops) }
   }
 
-  var marks: List<Mark> = known
-  for position in 0..known.size {
-    // Only the last step, back to the start of a loop, can leave more to do. It does so at most
-    // once, which is why two passes are enough.
-    invariant if position < known.size {
-      every done in 0..position { is_carried_on(done, marks, slip, book) }
-    } else {
-      is_loop_closed(marks, slip, book)
-    }
+  claim every stops: List<Stop> {
+    if could_begin(stops, slip, book) and allows_each(known, stops) { allows_each(result, stops) }
+  }
 
-    invariant if is_loop_closed(known, slip, book) { is_loop_closed(marks, slip, book) }
-    invariant if is_loop_closed(known, slip, book) and position == known.size {
-      is_worked_out(marks, slip, book)
-    }
+  var marks: List<Mark> = known
+  for position in 0..known.size - 1 {
+    invariant every done in 0..position { is_carried_on(done, marks, slip, book) }
 
     here = marks[position].stop() else continue
-    after = slip.position_after(position) else continue
-    if marks[after].agrees_with(book.rule(here)) {
-      marks[after] = marks[after].filled_from(book.rule(here))
+    if marks[position + 1].agrees_with(book.rule(here)) {
+      marks[position + 1] = marks[position + 1].filled_from(book.rule(here))
     }
   }
 
   marks
+}
+
+// The end of a loop can complete a stop near the start, and so the stops that follow that one.
+fn go_round_again(first_lap: [Mark], slip: Slip, book: Book) -> List<Mark> {
+  proved require first_lap.size == slip.marks.size
+  proved require every at in 0..first_lap.size - 1 { is_carried_on(at, first_lap, slip, book) }
+  claim is_worked_out(result, slip, book)
+  claim every stops: List<Stop> {
+    if slip.could_be(stops, book) and allows_all(first_lap, stops) { allows_all(result, stops) }
+  }
+
+  var marks: List<Mark> = first_lap
+  :circling(back_to) = slip.fate else return marks
+  rule = book.rule(marks[marks.size - 1].stop() else return marks)
+  if marks[back_to].extends(rule) or not marks[back_to].agrees_with(rule) { return marks }
+  marks[back_to] = marks[back_to].filled_from(rule)
+  pencil_in(marks, slip, book)
 }
 
 fn find_clash(marks: [Mark], slip: Slip, book: Book) -> Clash? {
@@ -159,9 +186,13 @@ spec fn is_shown(clash: Clash, marks: [Mark], slip: Slip, book: Book) -> Bool {
 
 // A letter could set out by these stops, and keep to both the slip and the book so far.
 spec fn could_begin(stops: [Stop], slip: Slip, book: Book) -> Bool {
-  stops.size <= slip.marks.size
-    and (every i in 0..stops.size { slip.marks[i].allows(stops[i]) })
+  allows_each(slip.marks, stops)
     and (every i in 1..stops.size { book.permits(stops[i - 1], stops[i]) })
+}
+
+// Like `allows_all`, for a letter that may not have got to the end.
+spec fn allows_each(marks: [Mark], stops: [Stop]) -> Bool {
+  stops.size <= marks.size and every i in 0..stops.size { marks[i].allows(stops[i]) }
 }
 
 // A letter that sets out by these stops does what the clash says, if it gets that far.
@@ -195,13 +226,6 @@ spec fn is_worked_out(marks: [Mark], slip: Slip, book: Book) -> Bool {
   every position in 0..marks.size { is_carried_on(position, marks, slip, book) }
 }
 
-// The end of a loop has nothing more to add to its start.
-spec fn is_loop_closed(marks: [Mark], slip: Slip, book: Book) -> Bool {
-  is_worked_out(marks, slip, book)
-    or (marks[marks.size - 1].stop() is not none
-      and is_carried_on(marks.size - 1, marks, slip, book))
-}
-
 // Nothing goes wrong as the letter leaves this stop.
 spec fn is_clear(position: Size, marks: [Mark], slip: Slip, book: Book) -> Bool {
   after = slip.position_after(position) else return true
@@ -232,16 +256,17 @@ pub proof fn disputes_come_true(slip: Slip, book: Book) {
   spec workings = work_through(slip, book)
   spec journey = send(book, slip.letter)
   spec held_before = if journey.fate is :held { journey.stops.size } else { slip.marks.size }
-  claim if workings.verdict is :contradicted(:early_delivery(position)) and position < held_before {
+  claim if workings.verdict is :contradicted(:early_delivery(position), _)
+      and position < held_before {
     journey.fate is :delivered and journey.stops.size == position + 1
   }
 
-  claim if workings.verdict is :contradicted(:early_repeat(position, earlier))
+  claim if workings.verdict is :contradicted(:early_repeat(position, earlier), _)
       and position < held_before {
     journey.fate == :circling(earlier) and journey.stops.size == position
   }
 
-  claim if workings.verdict is :contradicted(:wrong_turn(from, position)) {
+  claim if workings.verdict is :contradicted(:wrong_turn(from, position), _) {
     any origin in 0..slip.marks.size {
       slip.position_after(origin) == position
         and if origin < held_before {

@@ -22,23 +22,23 @@ test "a slip is explained once its letter arrives as it says" {
 
 test "a wrong office or a wrong final seal contradicts the slip" {
   expect work_through(to_fog, book_of(2, "Ar>Bb Bb>E.")).verdict
-    == :contradicted(:wrong_turn(stop("Bb"), 2))
+    == :contradicted(:wrong_turn(stop("Bb"), 2), :first)
   expect work_through(slip_of("Ar Bb", :bells), book_of(2, "Ar>Br")).verdict
-    == :contradicted(:wrong_turn(stop("Ar"), 1))
+    == :contradicted(:wrong_turn(stop("Ar"), 1), :first)
 }
 
 test "a letter may not arrive early, or circle when it was delivered" {
   expect work_through(slip_of("Ar .. .. Db", :delays), book_of(2, "Ar>D.")).verdict
-    == :contradicted(:early_delivery(1))
+    == :contradicted(:early_delivery(1), :first)
   expect work_through(slip_of("Ar .. .. Db", :delays), book_of(2, "Ar>Bb Bb>Ar")).verdict
-    == :contradicted(:early_repeat(2, 0))
+    == :contradicted(:early_repeat(2, 0), :first)
 }
 
 test "a complaint is explained only if the loop closes where it says" {
   slip = slip_of("Ar B. E. D. ..", :ink, fate: :circling(1))
   expect work_through(slip, book_of(2, "Ar>Bb Bb>Er Er>Dr Dr>Eb Eb>Bb")).verdict == :explained
   expect work_through(slip, book_of(2, "Ar>Bb Bb>Er Er>Dr Dr>Eb Eb>Br")).verdict
-    == :contradicted(:wrong_turn(stop("Eb"), 1))
+    == :contradicted(:wrong_turn(stop("Eb"), 1), :first)
 }
 
 test "the end of a loop fills in its start, and what follows that" {
@@ -46,10 +46,26 @@ test "the end of a loop fills in its start, and what follows that" {
   expect work_through(slip, book_of(2, "Eb>Bb Bb>Er")).marks == marks("Ar Bb Er D. Eb")
 }
 
-test "a loop that would close at the letter's address is disputed at the stop that it goes back to" {
+test "a loop that would close at the letter's address is disputed on the second lap" {
   slip = slip_of("Ar .. Cb Fr Eb", :delays, fate: :circling(1))
-  expect work_through(slip, book_of(2, "Eb>D."))
-    == Workings { marks: marks("Ar D. Cb Fr Eb"), verdict: :contradicted(:early_delivery(1)) }
+  expect work_through(slip, book_of(2, "Eb>D.")) == Workings {
+    marks: marks("Ar D. Cb Fr Eb"),
+    verdict: :contradicted(:early_delivery(1), :second(stop("Eb"))),
+  }
+}
+
+test "a clash is on the second lap only if it needs what the loop's last rule pencils in" {
+  slip = slip_of("Ar .. Cb .. Eb", :delays, fate: :circling(1))
+  expect work_through(slip, book_of(2, "Eb>Bb Cb>Bb")).verdict
+    == :contradicted(:early_repeat(3, 1), :second(stop("Eb")))
+  expect work_through(
+    slip_of("Ar .. Cb F. Eb", :delays, fate: :circling(1)),
+    book_of(2, "Eb>Bb Cb>B."),
+  )
+    == Workings {
+      marks: marks("Ar Bb Cb F. Eb"),
+      verdict: :contradicted(:wrong_turn(stop("Cb"), 3), :first),
+    }
 }
 
 test "a finished book leaves no slip undecided" (docket: Docket, changes: List<(Stop, Stop)>) {

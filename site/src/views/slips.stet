@@ -43,7 +43,7 @@ view SlipCard(number: Int, slip: Slip, workings: Workings) {
       match workings.verdict {
         :open => {}
         :explained => <span class="rubber-stamp approved">"Explained"</span>
-        :contradicted(_) => <span class="rubber-stamp refused">"Disputed"</span>
+        :contradicted(..) => <span class="rubber-stamp refused">"Disputed"</span>
       }
       <button
         class="ghost small"
@@ -58,8 +58,8 @@ view SlipCard(number: Int, slip: Slip, workings: Workings) {
       </button>
     </header>
     <Route slip={slip} workings={workings} hinted={@lead?.finding}/>
-    if workings.verdict is :contradicted(clash) {
-      <p class="clash">{describe_clash(clash, slip)}</p>
+    if workings.verdict is :contradicted(clash, lap) {
+      <p class="clash">{describe_clash(clash, lap, slip)}</p>
     }
     if @lead is some(lead) { <LeadMemo lead={lead} known={workings.marks}/> }
   </article>

@@ -1,7 +1,7 @@
 // The page's sentences about marks, rules and slips.
 import ../rules/journey { Fate }
 import ../rules/mark { Mark }
-import ../rules/pencil { Clash }
+import ../rules/pencil { Clash, Lap }
 import ../rules/slip { Slip }
 import ../rules/town { Office, Stop }
 
@@ -10,14 +10,18 @@ pub fn describe_mark(mark: Mark) -> Text {
   "{mark.office?.title else "somewhere"} under {mark.seal?.name else "some seal"}"
 }
 
-pub fn describe_clash(clash: Clash, slip: Slip) -> Text {
-  match clash {
+pub fn describe_clash(clash: Clash, lap: Lap, slip: Slip) -> Text {
+  outcome = match clash {
     :wrong_turn(from, position) =>
-      "Your book sends it on from {from.text()} in a way that doesn't fit stop {position + 1}."
-    :early_delivery(position) =>
-      "Your book has it delivered to {slip.letter.to.title} at stop {position + 1}."
+      "sends it on from {from.text()} in a way that doesn't fit stop {position + 1}"
+    :early_delivery(position) => "has it delivered to {slip.letter.to.title} at stop {position + 1}"
     :early_repeat(position, earlier) =>
-      "Your book has stop {position + 1} repeat stop {earlier + 1}, so it would circle from there."
+      "has stop {position + 1} repeat stop {earlier + 1}, so it would circle from there"
+  }
+
+  match lap {
+    :first => "Your book {outcome}."
+    :second(from) => "Your book sends it round again from {from.text()}, and then {outcome}."
   }
 }
 
