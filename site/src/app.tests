@@ -23,6 +23,17 @@ test "on a phone, testing a slip's letter brings the map into view below the sli
   expect 0.0 <= slip.y and slip.y + slip.height <= map.y and map.y + map.height <= 760.0
 }
 
+test "in a narrow window, the rule that the arrows reach isn't hidden behind a slip's memo" {
+  tab = open_tab("/?case=secretary-1")
+  tab.resize(360, 740)
+  tab.press("?")
+  tab.click(cell("Ir"))
+  tab.scroll_by(cell("Ir"), 0.0, 150.0)
+  for _ in 0..8 { tab.press("up") }
+
+  expect not tab.bounding_box(cell("Ar")).overlaps(tab.bounding_box(css(".slips")))
+}
+
 test "no run of random clicks breaks the page" {
   set_time_limit(2m)
   tab = open_tab(each("/", "/?case=secretary-7"))
