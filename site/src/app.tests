@@ -1,5 +1,5 @@
 import test_tabs { css, open_tab, wait }
-import ./playing { cell }
+import ./playing { cell, write_rules }
 
 with test_tabs
 
@@ -32,6 +32,28 @@ test "in a narrow window, the rule that the arrows reach isn't hidden behind a s
   for _ in 0..8 { tab.press("up") }
 
   expect not tab.bounding_box(cell("Ar")).overlaps(tab.bounding_box(css(".slips")))
+}
+
+test "nothing that the keyboard reaches is behind the pinned slips, however tall they are" {
+  set_time_limit(2m)
+  (width, height) = each((320, 700), (750, 700))
+  tab = open_tab("/?case=junior-133")
+  tab.resize(width, height)
+  match each(0..3) {
+    0 => {}
+    1 => tab.press("?")
+    else => write_rules(tab, "Er>Fr")
+  }
+
+  // Back through the test letter's form, the map and the open rule, and then up the book.
+  tab.click(cell("Ir"))
+  tab.focus("Send a test letter")
+  for _ in 0..40 {
+    tab.press(if tab.count(css(".rule:focus")) == 1 { "up" } else { "shift+tab" })
+    expect not tab.bounding_box(css(":focus")).overlaps(tab.bounding_box(css(".slips")))
+  }
+
+  expect tab.is_focused(cell("Ar"))
 }
 
 test "no run of random clicks breaks the page" {
