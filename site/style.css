@@ -37,8 +37,10 @@ html { background: var(--desk) }
   html { scroll-padding-bottom: 11rem }
 }
 
+/* It also has to clear the slips, which are pinned to the top, and grow with a memo or a dispute. */
 @media (width < 760px) and (height >= 700px) {
-  #map, .rule { scroll-margin-top: 11rem }
+  #map { scroll-margin-top: 11rem }
+  .slips ~ * :is(a, button, select, [tabindex]) { scroll-margin-top: 18rem }
 }
 
 body {
