@@ -53,5 +53,6 @@ fn state_fact(fact: Mark, known: Mark) -> Text {
 fn describe_half(mark: Mark) -> Text {
   if mark.stop() is some(stop) { return stop.text() }
   if mark.office is some(office) { return "at {office.title}" }
-  "sealed in {mark.seal?.name else "wax"}"
+  seal = mark.seal else panic("a hint always says something new")
+  "sealed in {seal.name}"
 }

@@ -37,7 +37,7 @@ pub fn arrow(from: Office, to: Office) -> Str {
 }
 
 pub fn describe_fate(fate: Fate, stops: [Stop]) -> Text {
-  last = stops.last() else return ""
+  last = stops.last() else panic("a letter with a fate has been posted")
   match fate {
     :delivered => "Delivered to {last.text()}, after {(stops.size - 1).with_noun("hop", "hops")}."
     :circling(back_to) => "Back at {stops[back_to].text()}, so it will circle forever."
