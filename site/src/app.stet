@@ -8,7 +8,7 @@ import ./views/slips { Slips }
 import ./views/toolbar { Toolbar }
 import ./views/town { Town }
 
-// Nothing on the page shreds the player's rules without asking first.
+// Start over never runs without asking first.
 claim before desk.start_over() { dialog.confirm returned true }
 
 view Page() {
