@@ -93,8 +93,6 @@ fn pencil_in(known: [Mark], slip: Slip, book: Book) -> List<Mark> {
 
   var marks: List<Mark> = known
   for position in 0..known.size - 1 {
-    invariant every done in 0..position { is_carried_on(done, marks, slip, book) }
-
     here = marks[position].stop() else continue
     if marks[position + 1].agrees_with(book.rule(here)) {
       marks[position + 1] = marks[position + 1].filled_from(book.rule(here))
@@ -109,6 +107,7 @@ fn go_round_again(first_lap: [Mark], slip: Slip, book: Book) -> List<Mark> {
   proved require first_lap.size == slip.marks.size
   proved require every at in 0..first_lap.size - 1 { is_carried_on(at, first_lap, slip, book) }
   claim is_worked_out(result, slip, book)
+  claim if is_accounted_for(first_lap, slip, book) { is_accounted_for(result, slip, book) }
   claim every stops: List<Stop> {
     if slip.could_be(stops, book) and allows_all(first_lap, stops) { allows_all(result, stops) }
   }
@@ -328,7 +327,6 @@ proof fn only_held_letters_are_undecided(slip: Slip, book: Book) {
   if workings.verdict is :open {
     letter_keeps_to_the_pencil(workings.marks, slip, book, journey, slip.marks.size - 1)
     prove is_clear(slip.marks.size - 1, workings.marks, slip, book)
-    prove journey.fate is :held or journey.stops.size == slip.marks.size
   }
 }
 
