@@ -7,13 +7,22 @@ It's a page of HTML and SVG, written in Stet. Stet's pages are experimental, and
     stet run --watch    # serves it at http://127.0.0.1:8080
     stet release        # writes the site to site/dist
 
+## Open questions
+
+The brief doesn't settle these, so they're as they were built.
+
+- **Should saved work outlast a browser crash?** A browser that's killed can lose the last minute of it. Stet's `:unsent` storage would keep that, but everyone's saved work would have to be moved there.
+- **What if the saved work can't be read?** All cases are saved as one text, so one damaged entry makes every case look new, with no warning. The next save sets the old text aside, under `nine-ministries.files.unread`. The page could say so, or keep the cases that it can read.
+- **Should a screen reader tell pencil from ink?** It reads both alike, so a mark that came of a wrong rule sounds like evidence. A stop's label could say which half is penciled.
+- **Which hints should count?** Every one that's asked for does, even the same hint again, or one after the case was first closed. The count could stop there.
+
 ## How to play
 
 Pick a blank in the rule book, or a whole stop on a slip, and choose the next ministry and the new seal. Half a rule will do until you know more. Your rules appear as arrows on the map and in pencil on the slips, and a slip is stamped Explained or Disputed. **Test** sends a letter through the rules so far, and **Hint** says where to look before it gives anything away. The case is closed when every slip is explained.
 
 With a rule open, A to I choose the ministry, 1 to 4 choose the seal, and the arrows move through the book.
 
-There are 250 cases in each of four grades, with two to four seals. The address names the case, as in `?case=registrar-12`, so it can be shared. Your work is kept in the browser.
+There are 250 cases in each of four grades, with two to four seals. The address names the case, as in `?case=registrar-12`, so it can be shared. Your work is kept in the browser, and shared between tabs. Undo goes back as far as when the case was opened, or another tab last changed its rules.
 
 ## The rules
 
@@ -32,7 +41,7 @@ The brief left these open, and they were decided here:
 - **What's written reaches the book.** A lawful rule that's entered in a blank, or erased from it, changes that rule and no other. Nothing that's entered or loaded from storage can change a printed rule.
 - **Every case can be closed,** by entering the solution's rule in each blank. The test for a closed case passes for that solution, and for no other book that keeps the printed rules.
 - **Slips don't mislead.** One is judged explained exactly when the book sends its letter as it says. While the book can still be finished so as to explain a slip, that slip isn't disputed and its pencil marks are true. A full book leaves every slip explained or disputed.
-- **A dispute's reason is true.** It shows in the slip's marks, at the stops that it names, and each pencil mark comes from the book's rule for a stop that leads there. Unless an unfinished rule holds it up first, a test letter does just what the dispute says. So does any letter that keeps to the slip and the book as far as that stop, however it crosses the gaps. The exception is a dispute that sends a complaint's letter "round again", which names the rule that closes the loop. That rule really is penciled into the loop, but it's only tested that it's named no more often than it's needed.
+- **A dispute's reason is true.** It shows in the slip's marks, at the stops that it names, and each pencil mark comes from the book's rule for a stop that leads there. Unless an unfinished rule holds it up first, a test letter does just what the dispute says. So does any letter that keeps to the slip and the book as far as that stop, however it crosses the gaps. The exception is a dispute that sends a complaint's letter "round again", which names the rule that closes the loop. That rule is proved to be penciled into the loop. That the dispute depends on it is only tested.
 - **Hints don't lie.** A rule that's called wrong is wrong, and a wrong rule is pointed out before any other hint. A rule that's suggested is right, is news, and is forced by the book and the slip that's named. That slip's letter really takes the step between the two stops that are named. No hint is about a printed rule.
 - **No two cases share a code,** which is what a link and saved work name a case by.
 - **Start over only runs after a yes** to a question. This one relies on Stet's experimental model of a page.
@@ -46,10 +55,11 @@ The setter isn't proved. Its work is checked each time that a case is opened, an
 ### Only tested
 
 - That the setter finds a case at all. The tests set all 1,000, and check them against their grades. For fifteen, a separate brute-force search confirms that there's one solution.
-- That cases stay as they were published. All 1,000 are pinned, by a fingerprint for each grade.
+- That cases stay as they were published. All 1,000 are pinned, by a fingerprint for each grade, in native code and in the page's JavaScript.
 - That an unfinished book with no mistakes always gets a hint. Hints alone finish all 1,000 cases, one slip at a time and with no guessing, and a sample of them from part way through.
 - That the page shows the certified case, that writing its rules closes it, and that every memo on the way through is true. Each is tried on one case of each grade.
 - That writing, Undo, Redo, Start over and reloading agree with a plain model, over 400 random steps.
+- That no move writes over work that another tab has saved, even if this tab was asleep then. Two saves within a few milliseconds could still lose one, since browsers have no lock for that.
 - All else that the page draws and does: its other words, the map, the test letter's travels, the keys, saving, two tabs at once, and fitting a phone.
 
 To check it all, run `stet prove --thorough` and `stet test --thorough --scripts`.
