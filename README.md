@@ -59,7 +59,7 @@ The setter isn't proved. Its work is checked each time that a case is opened, an
 - That an unfinished book with no mistakes always gets a hint. Hints alone finish all 1,000 cases, one slip at a time and with no guessing, and a sample of them from part way through.
 - That the page shows the certified case, that writing its rules closes it, and that every memo on the way through is true. Each is tried on one case of each grade.
 - That writing, Undo, Redo, Start over and reloading agree with a plain model, over 400 random steps.
-- That no move writes over work that another tab has saved, even if this tab was asleep then. Two saves within a few milliseconds could still lose one, since browsers have no lock for that.
+- That each move builds on the newest saved work, even if this tab was asleep when another saved it. Two saves within a few milliseconds could still lose one, since browsers have no lock for that.
 - All else that the page draws and does: its other words, the map, the test letter's travels, the keys, saving, two tabs at once, and fitting a phone.
 
 To check it all, run `stet prove --thorough` and `stet test --thorough --scripts`.
