@@ -7,15 +7,6 @@ It's a page of HTML and SVG, written in Stet. Stet's pages are experimental, and
     stet run --watch    # serves it at http://127.0.0.1:8080
     stet release        # writes the site to site/dist
 
-## Open questions
-
-The brief doesn't settle these, so they're as they were built.
-
-- **Should saved work outlast a browser crash?** A browser that's killed can lose the last minute of it. Stet's `:unsent` storage would keep that, but everyone's saved work would have to be moved there.
-- **What if the saved work can't be read?** All cases are saved as one text, so one damaged entry makes every case look new, with no warning. The next save sets the old text aside, under `nine-ministries.files.unread`. The page could say so, or keep the cases that it can read.
-- **Should a screen reader tell pencil from ink?** It reads both alike, so a mark that came of a wrong rule sounds like evidence. A stop's label could say which half is penciled.
-- **Which hints should count?** Every one that's asked for does, even the same hint again, or one after the case was first closed. The count could stop there.
-
 ## How to play
 
 Pick a blank in the rule book, or a whole stop on a slip, and choose the next ministry and the new seal. Half a rule will do until you know more. Your rules appear as arrows on the map and in pencil on the slips, and a slip is stamped Explained or Disputed. **Test** sends a letter through the rules so far, and **Hint** says where to look before it gives anything away. The case is closed when every slip is explained.
@@ -23,6 +14,15 @@ Pick a blank in the rule book, or a whole stop on a slip, and choose the next mi
 With a rule open, A to I choose the ministry, 1 to 4 choose the seal, and the arrows move through the book.
 
 There are 250 cases in each of four grades, with two to four seals. The address names the case, as in `?case=registrar-12`, so it can be shared. Your work is kept in the browser, and shared between tabs. Undo goes back as far as when the case was opened, or another tab last changed its rules.
+
+A screen reader tells evidence from guesses. A stop on a slip says which of its known halves are in pencil, and a printed rule says that it's printed.
+
+A closed case says how many hints it took. A hint isn't counted if the case's rules are exactly what they were at its last counted hint, even after a reload or in another tab. Once a case has been closed, its count never changes. An uncounted hint is still given in full.
+
+## Limits
+
+- A browser that's killed may lose its last minute of work.
+- Two tabs that save within a few milliseconds can lose one of those saves, since browsers have no lock for that.
 
 ## The rules
 
@@ -59,7 +59,7 @@ The setter isn't proved. Its work is checked each time that a case is opened, an
 - That an unfinished book with no mistakes always gets a hint. Hints alone finish all 1,000 cases, one slip at a time and with no guessing, and a sample of them from part way through.
 - That the page shows the certified case, that writing its rules closes it, and that every memo on the way through is true. Each is tried on one case of each grade.
 - That writing, Undo, Redo, Start over and reloading agree with a plain model, over 400 random steps.
-- That each move builds on the newest saved work, even if this tab was asleep when another saved it. Two saves within a few milliseconds could still lose one, since browsers have no lock for that.
+- That each move builds on the newest saved work, even if this tab was asleep when another saved it.
 - All else that the page draws and does: its other words, the map, the test letter's travels, the keys, saving, two tabs at once, and fitting a phone.
 
 To check it all, run `stet prove --thorough` and `stet test --thorough --scripts`.
