@@ -7,6 +7,12 @@ with test_tabs
 
 const files_key = "nine-ministries.files"
 
+fn saved_file(tab: BrowserTab, code: Str) -> CaseFile {
+  text = tab.stored(:local, files_key) else return CaseFile {}
+  saved = json.try_decode<Archive>(text) else panic("the saved text is damaged")
+  saved.files.get(code) else CaseFile {}
+}
+
 test "the address names the case, and work on it outlasts a reload" {
   tab = open_tab("/")
   expect tab.address() == "/?case=junior-1"
@@ -141,4 +147,35 @@ test "work that couldn't be saved is still there when the tab is looked at again
   write_rules(tab, "Eb>Fr")
   tab.reload()
   expect tab.texts(css("#written")) == ["3 of 14 rules written"]
+}
+
+test "a tab that couldn't save does so once there's room, though another has saved meanwhile" {
+  (one, two) = (open_tab("/?case=junior-1"), open_tab("/?case=junior-2"))
+  write_rules(one, "Ar>Bb")
+  one.set_storage_full(true)
+  write_rules(one, "Dr>Eb")
+  one.set_storage_full(false)
+  two.click("Hint")
+  write_rules(one, "Eb>Fr")
+  expect not one.is_visible("Your changes couldn't be saved on this device.")
+  one.reload()
+  expect rule_in_book(one, "Ar") == "Anchors under red: to Bells under blue"
+  expect rule_in_book(one, "Dr") == "Delays under red: to Etiquette under blue"
+  expect rule_in_book(one, "Eb") == "Etiquette under blue: to Fog under red"
+  expect saved_file(one, "junior-2").hints_taken == 1
+}
+
+test "another tab's rules for the same case replace those that couldn't be saved" {
+  (one, two) = (open_tab("/?case=junior-1"), open_tab("/?case=junior-1"))
+  write_rules(one, "Ar>Bb")
+  one.set_storage_full(true)
+  write_rules(one, "Dr>Eb")
+  one.set_storage_full(false)
+  write_rules(two, "Hr>Er")
+  write_rules(one, "Eb>Fr")
+  one.reload()
+  expect rule_in_book(one, "Ar") == "Anchors under red: to Bells under blue"
+  expect rule_in_book(one, "Hr") == "Hats under red: to Etiquette under red"
+  expect rule_in_book(one, "Eb") == "Etiquette under blue: to Fog under red"
+  expect rule_in_book(one, "Dr") == "Delays under red: blank"
 }
