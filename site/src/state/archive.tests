@@ -1,7 +1,9 @@
+import random { Rng }
 import test_tabs { BrowserTab, css, open_blank_tab, open_tab, wait }
-import ../playing { rule_in_book, write_rules }
+import ../playing { cell, rule_in_book, write_rules }
 import ../rules/entries { with_rule }
 import ../rules/notation { mark, stop }
+import ../rules/town { Seal }
 
 with test_tabs
 
@@ -178,4 +180,99 @@ test "another tab's rules for the same case replace those that couldn't be saved
   expect rule_in_book(one, "Hr") == "Hats under red: to Etiquette under red"
   expect rule_in_book(one, "Eb") == "Etiquette under blue: to Fog under red"
   expect rule_in_book(one, "Dr") == "Delays under red: blank"
+}
+
+// A model of two tabs that work on junior-1 and junior-2, where they only choose these rules'
+// seals.
+const blanks: List<Text> = ["Ar", "Br"]
+
+type Seals = [Seal?; 2]
+type Work { seals: Seals = [none, none], hints: Int = 0 }
+type UnsavedWork { seals: Seals? = none, hints: Int = 0 }
+type TabModel { open: Int = 0, unsaved: [UnsavedWork; 2] = [UnsavedWork {}; 2] }
+
+type BrowserModel {
+  saved: [Work; 2] = [Work {}; 2],
+  tabs: [TabModel; 2] = [TabModel {}; 2],
+  is_full: Bool = false,
+}
+
+fn BrowserModel.seen_in(self, who: Int, case: Int) -> Work {
+  unsaved = @tabs[who].unsaved[case]
+  Work { seals: unsaved.seals else @saved[case].seals, hints: @saved[case].hints + unsaved.hints }
+}
+
+// If there's room, a move saves all of its tab's work. Different rules replace the other tab's.
+fn BrowserModel.save(edit self, who: Int) {
+  if @is_full { return }
+  for case in 0..2 {
+    work = @seen_in(who, case)
+    if work.seals != @saved[case].seals { @tabs[1 - who].unsaved[case].seals = none }
+    @saved[case] = work
+    @tabs[who].unsaved[case] = UnsavedWork {}
+  }
+}
+
+fn BrowserModel.play(edit self, edit rng: Rng, tabs: [BrowserTab]) {
+  who = rng.below(2)
+  (tab, case) = (tabs[who], @tabs[who].open)
+  match rng.below(20) {
+    0..=7 => {
+      (blank, seal) = (rng.below(2), Seal.all[rng.below(2)])
+      tab.click(cell(blanks[blank]))
+      tab.click("Reseal in {seal.name}")
+      var seals = @seen_in(who, case).seals
+      seals[blank] = if seals[blank] == seal { none } else { seal }
+      @tabs[who].unsaved[case].seals = seals
+      @save(who)
+    }
+    8..=12 => {
+      tab.click("Hint")
+      tab.click("Dismiss the hint")
+      @tabs[who].unsaved[case].hints += 1
+      @save(who)
+    }
+    13..=16 => {
+      @is_full = not @is_full
+      for either in tabs { either.set_storage_full(@is_full) }
+    }
+    17..=18 => {
+      tab.click(css("#docket"))
+      tab.click(css(".folder:nth-child({2 - case})"))
+      @tabs[who].open = 1 - case
+    }
+    else => {
+      tab.reload()
+      @tabs[who] = TabModel { open: case }
+    }
+  }
+}
+
+fn seals_shown(tab: BrowserTab) -> Seals {
+  shown = blanks.map(word => {
+    Seal.all.first_where(seal => rule_in_book(tab, word).ends_with("somewhere under {seal.name}"))
+  })
+
+  [shown[0], shown[1]]
+}
+
+fn work_saved(tab: BrowserTab, case: Int) -> Work {
+  file = saved_file(tab, "junior-{case + 1}")
+  seals = blanks.map(word => file.entries.first_where(entry => entry.stop == stop(word))?.rule.seal)
+  Work { seals: [seals[0], seals[1]], hints: file.hints_taken }
+}
+
+test "two tabs show and save what a plain model does, as storage fills up and empties" {
+  set_time_limit(2m)
+  tabs = [open_tab("/?case=junior-1"), open_tab("/?case=junior-1")]
+  var model = BrowserModel {}, rng = random.new(each(1..=4))
+  for _ in 0..100 {
+    model.play(edit rng, tabs)
+    wait(1s)
+    for case in 0..2 { expect work_saved(tabs[0], case) == model.saved[case] }
+
+    for who, tab in tabs {
+      expect seals_shown(tab) == model.seen_in(who, model.tabs[who].open).seals
+    }
+  }
 }
