@@ -19,6 +19,10 @@ A screen reader tells evidence from guesses. A stop on a slip says which of its 
 
 A closed case says how many hints it took. A hint isn't counted if the case's rules are exactly what they were at its last counted hint, even after a reload or in another tab. Once a case has been closed, its count never changes. An uncounted hint is still given in full.
 
+## Saved work
+
+If a move can't be saved, the page says so, and the tab keeps it. Once there's room, that tab's next move saves all of its work, and keeps what other tabs saved meanwhile. If another tab has saved different rules for the same case, those replace the unsaved ones. The hints that both tabs counted are kept, and so is a closed stamp.
+
 ## Limits
 
 - A browser that's killed may lose its last minute of work.

@@ -1,18 +1,16 @@
 import random { Rng }
 import test_tabs { BrowserTab, css, open_blank_tab, open_tab, wait }
-import ../playing { cell, rule_in_book, write_rules }
-import ../rules/entries { with_rule }
+import ../playing { all_but_one_rule, cell, rule_in_book, write_rules }
+import ../rules/entries { Entry, with_rule }
 import ../rules/notation { mark, stop }
 import ../rules/town { Seal }
 
 with test_tabs
 
-const files_key = "nine-ministries.files"
-
 fn saved_file(tab: BrowserTab, code: Str) -> CaseFile {
   text = tab.stored(:local, files_key) else return CaseFile {}
-  saved = json.try_decode<Archive>(text) else panic("the saved text is damaged")
-  saved.files.get(code) else CaseFile {}
+  archive = json.try_decode<Archive>(text) else panic("the saved text is damaged")
+  archive.files.get(code) else CaseFile {}
 }
 
 test "the address names the case, and work on it outlasts a reload" {
@@ -198,8 +196,8 @@ type BrowserModel {
 }
 
 fn BrowserModel.seen_in(self, who: Int, case: Int) -> Work {
-  unsaved = @tabs[who].unsaved[case]
-  Work { seals: unsaved.seals else @saved[case].seals, hints: @saved[case].hints + unsaved.hints }
+  own = @tabs[who].unsaved[case]
+  Work { seals: own.seals else @saved[case].seals, hints: @saved[case].hints + own.hints }
 }
 
 // If there's room, a move saves all of its tab's work. Different rules replace the other tab's.
@@ -275,4 +273,48 @@ test "two tabs show and save what a plain model does, as storage fills up and em
       expect seals_shown(tab) == model.seen_in(who, model.tabs[who].open).seals
     }
   }
+}
+
+test "the next move saves a closed stamp that couldn't be saved, even if it's on another case" {
+  (one, two) = (open_tab("/"), open_tab("/"))
+  write_rules(one, all_but_one_rule)
+  one.set_storage_full(true)
+  write_rules(one, "Ib>Hr")
+  one.set_storage_full(false)
+  write_rules(two, "Ar>D.")
+  one.click(css("#docket"))
+  one.click("Case 2")
+  write_rules(one, "Ar>B.")
+  two.reload()
+  expect saved_file(two, "junior-1").is_closed
+  expect rule_in_book(two, "Ar") == "Anchors under red: to Delays under blue"
+}
+
+test "work that couldn't be saved is added to saves that this tab hasn't heard of" {
+  tab = open_tab("/")
+  tab.set_storage_full(true)
+  write_rules(tab, "Dr>Eb")
+  tab.set_storage_full(false)
+  tab.store(
+    :local,
+    files_key,
+    `{"files":{"junior-1":{"hints_taken":2},"junior-2":{"is_closed":true}}}`,
+    is_heard: false,
+  )
+  write_rules(tab, "Eb>Fr")
+  tab.reload()
+  expect tab.texts(css("#written")) == ["2 of 14 rules written"]
+  expect saved_file(tab, "junior-1").hints_taken == 2 and saved_file(tab, "junior-2").is_closed
+}
+
+test "work that couldn't be saved outlasts making room by clearing the saved work" {
+  tab = open_tab("/")
+  write_rules(tab, "Ar>Bb")
+  tab.set_storage_full(true)
+  write_rules(tab, "Dr>Eb")
+  tab.set_storage_full(false)
+  tab.store(:local, files_key, none)
+  write_rules(tab, "Eb>F.")
+  tab.reload()
+  expect tab.texts(css("#written")) == ["2 of 14 rules written"]
 }
