@@ -318,3 +318,42 @@ test "work that couldn't be saved outlasts making room by clearing the saved wor
   tab.reload()
   expect tab.texts(css("#written")) == ["2 of 14 rules written"]
 }
+
+const damage_notice = "Some saved work couldn't be read."
+const aside_key = "nine-ministries.files.unread"
+
+fn stored_text(tab: BrowserTab) -> Text {
+  tab.stored(:local, files_key) else panic("nothing is saved")
+}
+
+test "one damaged case opens as new, and the others are as they were" {
+  tab = open_tab("/")
+  write_rules(tab, "{all_but_one_rule} Ib>Hr")
+  tab.click("On to case 2")
+  for label in ["Hint", "Tell me", "Write it in"] { tab.click(label) }
+
+  damaged = stored_text(tab).replace(`"hints_taken":1`, `"hints_taken":"one"`)
+  tab.store(:local, files_key, damaged)
+  tab.visit("/?case=junior-1")
+  expect tab.is_visible("Case closed") and tab.is_visible("Solved without a single hint.")
+  expect tab.is_visible(damage_notice)
+  tab.click("On to case 2")
+  expect tab.count(css(".rule:not(.printed) .destination")) == 0
+  write_rules(tab, "Ar>Bb")
+  tab.reload()
+  expect rule_in_book(tab, "Ar") == "Anchors under red: to Bells under blue"
+  expect not tab.is_visible(damage_notice)
+  expect tab.stored(:local, aside_key) == damaged
+  tab.visit("/?case=junior-1")
+  expect tab.is_visible("Case closed")
+}
+
+test "a saved text that's cut short is reported, and a first visit reports nothing" {
+  tab = open_tab("/")
+  expect not tab.is_visible(damage_notice)
+  write_rules(tab, "Ar>Bb")
+  tab.store(:local, files_key, stored_text(tab)[..40])
+  tab.reload()
+  expect tab.is_visible(damage_notice)
+  expect tab.texts(css("#written")) == ["0 of 14 rules written"]
+}
