@@ -125,6 +125,7 @@ test "saved entries that break the rules are left out" {
   expect rule_in_book(tab, "Ar") == "Anchors under red: blank"
   expect rule_in_book(tab, "Cr") == "Clocks under red: to Fog under red"
   expect rule_in_book(tab, "Hr") == "Hats under red: to Ink under some seal"
+  expect not tab.is_visible(damage_notice)
 }
 
 test "a case can still be played when nothing can be saved" {
@@ -356,4 +357,122 @@ test "a saved text that's cut short is reported, and a first visit reports nothi
   tab.reload()
   expect tab.is_visible(damage_notice)
   expect tab.texts(css("#written")) == ["0 of 14 rules written"]
+}
+
+// Every part of a record can be wrong, in its kind, its range or its names.
+const damaged_records: List<Text> = [
+  `null`,
+  `7`,
+  `"closed"`,
+  `[]`,
+  `{"hints_taken":-1}`,
+  `{"hints_taken":1.5}`,
+  `{"hints_taken":1e99}`,
+  `{"hints_taken":1,"hints_taken":2}`,
+  `{"is_closed":"yes"}`,
+  `{"entries":{}}`,
+  `{"entries":[null]}`,
+  `{"entries":[{"rule":{}}]}`,
+  `{"entries":[{"stop":{"office":"anchors"},"rule":{}}]}`,
+  `{"entries":[{"stop":{"office":"zeppelins","seal":"red"},"rule":{}}]}`,
+  `{"entries":[{"stop":{"office":"anchors","seal":"red"},"rule":{"seal":3}}]}`,
+  `{"entries":` + "[".repeat(500) + "]".repeat(500) + `}`,
+]
+
+fn sound_file(number: Int) -> CaseFile {
+  entries = [Entry { stop: stop("Ar"), rule: mark("Bb") }]
+  CaseFile { entries, hints_taken: number, is_closed: number != 2 }
+}
+
+// The same, as the first release saved it.
+fn sound_record(number: Int) -> Text {
+  `{"entries":[{"stop":{"office":"anchors","seal":"red"},"rule":{"office":"bells","seal":"blue"}}],`
+    + "\"hints_taken\":{number},\"is_closed\":{number != 2}\}"
+}
+
+// The first three cases, with this record in place of one of them.
+fn text_with(record: Str, damaged_case: Int) -> Text {
+  members = [1, 2, 3].map(number => {
+    "\"junior-{number}\": {if number == damaged_case { record } else { sound_record(number) }}"
+  })
+
+  `{"files": {` + members.join(", ") + `}}`
+}
+
+// The ways that a tab can come upon damage, and then save.
+type Meeting = on_loading | heard | unheard | with_no_room | with_unsaved_work
+
+// Writes a rule in junior-2, in a tab that has been handed the damaged text.
+fn Meeting.write_over(self, damaged: Str) -> BrowserTab {
+  tab = open_tab("/?case=junior-2")
+  if self is :with_unsaved_work {
+    tab.set_storage_full(true)
+    write_rules(tab, "Br>C.")
+    tab.set_storage_full(false)
+  }
+
+  tab.store(:local, files_key, damaged, is_heard: self is not :unheard)
+  if self is :on_loading { tab.reload() }
+  if self is :with_no_room {
+    tab.set_storage_full(true)
+    write_rules(tab, "Br>C.")
+    expect stored_text(tab) == damaged
+    tab.set_storage_full(false)
+  }
+
+  write_rules(tab, if self is :with_unsaved_work | :with_no_room { "Br>.b" } else { "Br>Cb" })
+  tab
+}
+
+fn expect_set_aside(tab: BrowserTab, damaged: Str) {
+  expect tab.count(css("[data-kind]", text: damage_notice)) == 1
+  expect tab.stored(:local, aside_key) == damaged
+  tab.reload()
+  expect not tab.is_visible(damage_notice)
+  expect rule_in_book(tab, "Br") == "Bells under red: to Clocks under blue"
+}
+
+test "whatever is wrong with one record, and however a tab meets it, only that case starts anew" {
+  set_time_limit(2m)
+
+  // Each kind of damage is met in one way and at one place, which go round at different rates.
+  turn = each(0..damaged_records.size)
+  (meeting, damaged_case) = (Meeting.all[turn % Meeting.all.size], turn % 3 + 1)
+  damaged = text_with(damaged_records[turn], damaged_case)
+  tab = meeting.write_over(damaged)
+  expect_set_aside(tab, damaged)
+  for number in [1, 3] {
+    expect saved_file(tab, "junior-{number}")
+      == if number == damaged_case { CaseFile {} } else { sound_file(number) }
+  }
+
+  expect saved_file(tab, "junior-2").hints_taken == if damaged_case == 2 { 0 } else { 2 }
+}
+
+test "a text that can't be read as a whole starts every case anew, however a tab meets it" {
+  set_time_limit(2m)
+  meeting = Meeting.all[each(0..Meeting.all.size)]
+  whole = text_with(`{}`, 2)
+  damaged = each("", `{"files":[]}`, whole[..whole.size - 1])
+  tab = meeting.write_over(damaged)
+  expect_set_aside(tab, damaged)
+  expect saved_file(tab, "junior-1") == CaseFile {} and saved_file(tab, "junior-3") == CaseFile {}
+}
+
+test "the notice stays until it's dismissed, and later damage doesn't replace what was set aside" {
+  (first, second) = (text_with("1", 2), text_with("2", 3))
+  tab = Meeting.on_loading.write_over(first)
+  tab.click(css("#docket"))
+  tab.click("Case 4")
+  wait(10m)
+  expect tab.is_visible(damage_notice)
+  tab.click("Dismiss")
+  tab.hide()
+  tab.show()
+  wait(1s)
+  expect not tab.is_visible(damage_notice)
+  tab.store(:local, files_key, second)
+  expect tab.is_visible(damage_notice)
+  tab.click("Hint")
+  expect tab.stored(:local, aside_key) == first and tab.stored(:local, "{aside_key}.2") == second
 }
