@@ -23,6 +23,8 @@ A closed case says how many hints it took. A hint isn't counted if the case's ru
 
 If a move can't be saved, the page says so, and the tab keeps it. Once there's room, that tab's next move saves all of its work, and keeps what other tabs saved meanwhile. If another tab has saved different rules for the same case, those replace the unsaved ones. The hints that both tabs counted are kept, and so is a closed stamp.
 
+A case whose saved record can't be read opens as new, and the others are untouched. They all open as new only if the saved text can't be read as a whole. Either way the page says "Some saved work couldn't be read.", until that's dismissed. The damaged text is set aside before a save replaces it, under `nine-ministries.files.unread`, or `.unread.2` and so on if that's taken. If there's no room for that, the save fails. An entry that can be read but breaks the rules is left out quietly.
+
 ## Limits
 
 - A browser that's killed may lose its last minute of work.

@@ -1,9 +1,11 @@
+import json { Json }
 import ./book { Book }
 import ./entries { Entry, fill_in }
 
 // The player's work on one case. A case stays closed once it has been solved, even if its book is
 // changed afterward.
 pub data CaseFile { entries: List<Entry> = [], hints_taken: Size = 0, is_closed: Bool = false }
+pub CaseFile is Json
 
 // This file grew from `base` and couldn't be saved, and now another tab has saved `theirs`. Keeps
 // the work of both, except that their rules win if they've changed them.

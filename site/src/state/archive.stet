@@ -1,6 +1,7 @@
 // The player's work on every case, which is kept in the browser.
 import json { Json }
 import storage
+import widgets/toasts
 import ../rules/case_file { CaseFile }
 import ../rules/grade { Docket, Grade, cases_per_grade }
 import ../rules/setter { set_puzzle }
@@ -11,17 +12,22 @@ const files_key = "nine-ministries.files"
 data Archive { files: Map<Text, CaseFile> = Map() }
 Archive is Json
 
+// A saved text, and all that could be read of it.
+data Reading { text: Text?, archive: Archive = Archive {}, is_damaged: Bool = false }
+
 // What storage held when this tab last looked, and the files that it hasn't been able to save.
-var saved_text = Storage.get(:local, files_key)
-var saved = read_archive(@saved_text)
+var saved = Reading.of(Storage.get(:local, files_key))
 var unsaved = Map<Docket, CaseFile>()
 
-// The slot is only for writing, since it stops hearing other tabs once a save has failed.
+// The slot is only for writing, since it reads all of a text or none, and stops hearing other tabs
+// once a save has failed. It sets a damaged text aside before replacing it.
 live slot = storage.slot(files_key, Archive {})
 live other_tabs = storage.watch(files_key, on.outside_change: read_again())
 live bookmark = storage.slot("nine-ministries.last-case", "")
 
 pub live last_docket = Docket.from_code(@bookmark.value)
+
+task check_first_reading { report_damage() }
 
 // A tab that's frozen, or kept for the Back button, doesn't hear what the others save.
 task catch_up {
@@ -54,33 +60,53 @@ pub fn first_unclosed(grade: Grade) -> Docket? {
 }
 
 fn save() {
-  var archive = copy @saved
+  var archive = copy @saved.archive
   for docket, file in @unsaved { archive.files[docket.code()] = file }
 
   @slot.set(archive)
   if @slot.has_failed { return }
-  @saved_text = json.encode(archive)
-  @saved = archive
+  @saved = Reading { text: json.encode(archive), archive }
   @unsaved.clear()
 }
 
 fn read_again() {
   text = Storage.get(:local, files_key)
-  if text == @saved_text { return }
-  newest = read_archive(text)
+  if text == @saved.text { return }
+  newest = Reading.of(text)
   for docket, edit file in @unsaved {
+    // A record that's missing or damaged isn't another tab's work, so it replaces nothing.
+    theirs = newest.archive.files.get(docket.code()) else continue
     base = @saved.file_for(docket)
-    if newest.files.get(docket.code()) is some(theirs) and theirs != base {
-      file.merge(base, theirs, set_puzzle(docket).printed)
-    }
+    if theirs != base { file.merge(base, theirs, set_puzzle(docket).printed) }
   }
 
-  @saved_text = text
   @saved = newest
+  report_damage()
 }
 
-fn read_archive(text: Str?) -> Archive {
-  json.try_decode<Archive>(text else return Archive {}) else Archive {}
+fn report_damage() {
+  if @saved.is_damaged {
+    toasts.show("Some saved work couldn't be read.", kind: :warning, duration: 0s)
+  }
 }
 
-fn Archive.file_for(self, docket: Docket) -> CaseFile { @files.get(docket.code()) else CaseFile {} }
+fn Reading.of(take text: Text?) -> Reading {
+  found = text else return Reading { text }
+  if json.try_decode<Archive>(found) is some(archive) { return Reading { text, archive } }
+  Reading { text, archive: salvage(found) catch _ { Archive {} }, is_damaged: true }
+}
+
+// The files that can be read by themselves. Fails if the text can't be split into records.
+fn salvage(text: Str) -> Archive {
+  whole = json.parse_with(text, json.Options { allow_duplicates: true, keep_deeper_raw: true })
+  var archive = Archive {}
+  for record in whole.at("files").entries() {
+    archive.files[record.name] = json.try_decode<CaseFile>(record.value.json()) else continue
+  }
+
+  archive
+}
+
+fn Reading.file_for(self, docket: Docket) -> CaseFile {
+  @archive.files.get(docket.code()) else CaseFile {}
+}

@@ -402,9 +402,10 @@ fn text_with(record: Str, damaged_case: Int) -> Text {
 // The ways that a tab can come upon damage, and then save.
 type Meeting = on_loading | heard | unheard | with_no_room | with_unsaved_work
 
-// Writes a rule in junior-2, in a tab that has been handed the damaged text.
+// Writes a rule in junior-2, in a tab whose three sound records have become the damaged text.
 fn Meeting.write_over(self, damaged: Str) -> BrowserTab {
   tab = open_tab("/?case=junior-2")
+  tab.store(:local, files_key, text_with(sound_record(1), 1))
   if self is :with_unsaved_work {
     tab.set_storage_full(true)
     write_rules(tab, "Br>C.")
@@ -425,7 +426,7 @@ fn Meeting.write_over(self, damaged: Str) -> BrowserTab {
 }
 
 fn expect_set_aside(tab: BrowserTab, damaged: Str) {
-  expect tab.count(css("[data-kind]", text: damage_notice)) == 1
+  expect tab.is_visible(damage_notice) and tab.count(css("[data-kind=warning]")) == 1
   expect tab.stored(:local, aside_key) == damaged
   tab.reload()
   expect not tab.is_visible(damage_notice)
@@ -446,7 +447,9 @@ test "whatever is wrong with one record, and however a tab meets it, only that c
       == if number == damaged_case { CaseFile {} } else { sound_file(number) }
   }
 
-  expect saved_file(tab, "junior-2").hints_taken == if damaged_case == 2 { 0 } else { 2 }
+  // A file with unsaved work is whole in its tab, whatever has become of its record.
+  is_new = damaged_case == 2 and meeting is not :with_unsaved_work
+  expect saved_file(tab, "junior-2").hints_taken == if is_new { 0 } else { 2 }
 }
 
 test "a text that can't be read as a whole starts every case anew, however a tab meets it" {
@@ -457,6 +460,11 @@ test "a text that can't be read as a whole starts every case anew, however a tab
   tab = meeting.write_over(damaged)
   expect_set_aside(tab, damaged)
   expect saved_file(tab, "junior-1") == CaseFile {} and saved_file(tab, "junior-3") == CaseFile {}
+}
+
+test "a record whose code has become another's costs no third case its work" {
+  tab = Meeting.on_loading.write_over(text_with("7", 1).replace("junior-1", "junior-2"))
+  expect saved_file(tab, "junior-3") == sound_file(3)
 }
 
 test "the notice stays until it's dismissed, and later damage doesn't replace what was set aside" {
