@@ -123,7 +123,7 @@ test "saved entries that break the rules are left out" {
   )
   tab.visit("/")
   expect rule_in_book(tab, "Ar") == "Anchors under red: blank"
-  expect rule_in_book(tab, "Cr") == "Clocks under red: to Fog under red"
+  expect rule_in_book(tab, "Cr") == "Clocks under red: to Fog under red, printed"
   expect rule_in_book(tab, "Hr") == "Hats under red: to Ink under some seal"
   expect not tab.is_visible(damage_notice)
 }

@@ -77,7 +77,7 @@ test "keys can't name a distant office, or change a printed rule" {
   expect tab.is_visible("No tube runs from Anchors to Ink.")
   tab.click(cell("Cr"))
   for key in ["b", "2", "delete"] { tab.press(key) }
-  expect rule_in_book(tab, "Cr") == "Clocks under red: to Fog under red"
+  expect rule_in_book(tab, "Cr") == "Clocks under red: to Fog under red, printed"
   expect tab.is_disabled("Undo")
 }
 

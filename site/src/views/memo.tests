@@ -96,7 +96,7 @@ test "a memo names the office or the seal that it means, and says whether that's
 // Every true thing that a memo could say about a stop. `label` is how the slip shows it.
 fn true_statements(stop: Stop, label: Str) -> List<Text> {
   (office, seal) = (stop.office.title, stop.seal.name)
-  (shows_office, shows_seal) = (label.contains(": {office} "), label.ends_with(" under {seal}"))
+  (shows_office, shows_seal) = (label.contains(": {office} "), label.contains(" under {seal}"))
   [
     (shows_office and shows_seal, "{office} under {seal}"),
     (shows_office, "at {office}"),

@@ -1,7 +1,7 @@
 import ../rules/mark { Mark }
 import ../state/desk
 import ./wax { Wax }
-import ./words { describe_mark }
+import ./words { describe_stop }
 
 // One stop on a journey. `recorded` is what the Post Office wrote, and `known` adds the pencil. A
 // stop that's known in full opens its rule.
@@ -9,7 +9,7 @@ pub view Postmark(number: Int, recorded: Mark, known: Mark) {
   <button
     class="postmark plain"
     class.selected={known.stop() is not none and known.stop() == desk.selected}
-    aria-label="Stop {number}: {describe_mark(known)}"
+    aria-label={describe_stop(number, recorded, known)}
     tabindex="-1"
     disabled={known.stop() is none}
     on.click={desk.select(known.stop())}

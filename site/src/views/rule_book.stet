@@ -60,7 +60,7 @@ view RuleCell(stop: Stop) {
     id="rule-{stop.office.name}-{stop.seal.name}"
     class="rule plain"
     class.printed={desk.is_printed(stop)}
-    aria-label={describe_rule(stop, @rule)}
+    aria-label={describe_rule(stop, @rule, desk.is_printed(stop))}
     aria-pressed={desk.selected == stop}
     tabindex={if stop == (desk.selected else first_cell) { 0 } else { -1 }}
     on.click={desk.select(stop)}

@@ -8,10 +8,18 @@ test "the book starts blank, apart from its printed rules" {
   expect tab.texts(css("thead th")) == ["Ministry", "Red", "Blue"]
   expect tab.count(css(".rule")) == 18
   expect tab.texts(css(".rule.printed")) == ["↓Fog", "←Bells", "→Fog", "↓Ink"]
-  expect rule_in_book(tab, "Cb") == "Clocks under blue: to Bells under red"
+  expect rule_in_book(tab, "Cb") == "Clocks under blue: to Bells under red, printed"
   expect tab.count(css("#rule-clocks-blue .wax-red")) == 1
   expect rule_in_book(tab, "Ar") == "Anchors under red: blank"
   expect tab.texts(css("#written")) == ["0 of 14 rules written"]
+}
+
+test "a screen reader tells printed rules from the player's" {
+  tab = open_tab("/")
+  write_rules(tab, "Ar>Bb Bb>Cb Br>Ab")
+  expect rule_in_book(tab, "Cr") == "Clocks under red: to Fog under red, printed"
+  expect rule_in_book(tab, "Ar") == "Anchors under red: to Bells under blue"
+  expect rule_in_book(tab, "Ab") == "Anchors under blue: blank"
 }
 
 test "a rule offers only the neighbors, and counts once both halves are written" {

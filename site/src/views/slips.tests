@@ -1,4 +1,5 @@
-import test_tabs { BrowserTab, css, open_tab }
+import random
+import test_tabs { BrowserTab, css, open_tab, wait }
 import ../playing { stops_on_slip, write_rules }
 import ../rules/grade { Docket, Grade }
 import ../rules/mark { Mark }
@@ -25,7 +26,7 @@ test "a slip shows its gaps, with what the printed rules add in pencil" {
   tab = open_tab("/")
   expect stops_on_slip(tab, 3) == [
     "Stop 1: Fog under red",
-    "Stop 2: Ink under red",
+    "Stop 2: Ink under red, ministry and seal in pencil",
     "Stop 3: Fog under blue",
     "Stop 4: missing",
     "Stop 5: somewhere under red",
@@ -34,6 +35,59 @@ test "a slip shows its gaps, with what the printed rules add in pencil" {
   expect tab.texts(css("#slip-3 .initial")) == ["F", "I", "F", "?", "?", "?"]
   expect tab.texts(css("#slip-3 .penciled:not(.unknown)")) == ["I"]
   expect tab.count(css("#slip-3 .wax-red")) == 3 and tab.count(css("#slip-3 .inferred")) == 1
+}
+
+test "a stop's label says which of its known halves are in pencil" {
+  tab = open_tab("/")
+  write_rules(tab, "Ar>Bb Bb>Cb Br>A.")
+  expect stops_on_slip(tab, 1) == [
+    "Stop 1: Anchors under red",
+    "Stop 2: Bells under blue, ministry in pencil",
+    "Stop 3: Clocks under blue, seal in pencil",
+    "Stop 4: Bells under red",
+    "Stop 5: Anchors under some seal, ministry in pencil",
+    "Stop 6: Delays under blue",
+  ]
+  tab.click("Reseal in blue")
+  expect stops_on_slip(tab, 1)[4] == "Stop 5: Anchors under blue, ministry and seal in pencil"
+
+  // A test letter's stops are all in ink, though it goes by the same rules.
+  tab.click("Test the letter on slip 1")
+  wait(2s)
+  expect tab.attribute(css("#trail .postmark:nth-child(2)"), "aria-label")
+    == "Stop 2: Bells under blue"
+}
+
+// The rules are drawn at random, so most are wrong, and many are only half written.
+test "what a screen reader calls pencil is exactly what's drawn in pencil" {
+  set_time_limit(2m)
+  grade = each(Grade.junior, Grade.senior, Grade.registrar, Grade.secretary)
+  puzzle = set_puzzle(Docket { grade, number: 7 })
+  tab = open_tab("/?case={grade.name}-7")
+  var rng = random.new(Int(grade)), notes_heard = Set<Text>()
+  for from in puzzle.printed.unfinished() {
+    neighbors = Office.all.filter(office => from.office.is_beside(office))
+    rule = Mark {
+      office: neighbors.get(rng.below(neighbors.size + 1)),
+      seal: puzzle.printed.seals().get(rng.below(grade.seal_count + 1)),
+    }
+
+    write_rules(tab, "{spelled([Mark.of(from)])}>{spelled([rule])}")
+  }
+
+  for index in 0..puzzle.slips.size {
+    for position, label in stops_on_slip(tab, index + 1) {
+      place = "#slip-{index + 1} .stop:nth-child({position + 1})"
+      halves = [("ministry", ".penciled:not(.unknown)"), ("seal", ".inferred")]
+        .filter(((_, selector)) => tab.count(css("{place} {selector}")) == 1)
+        .map(((half, _)) => half)
+      note = label.cut(',').1 else ""
+      expect note == if halves.is_empty() { "" } else { " {halves.join(" and ")} in pencil" }
+      notes_heard.add(note)
+    }
+  }
+
+  expect notes_heard.size > 2
 }
 
 test "a slip is stamped when the book explains it, or disputes it" {
@@ -62,7 +116,8 @@ test "a dispute says when a letter would arrive early, or circle" {
 test "a dispute that comes of the rule that closes a loop names that rule" {
   tab = open_tab("/?case=junior-133")
   write_rules(tab, "Er>Fr")
-  expect stops_on_slip(tab, 4)[..2] == ["Stop 1: Anchors under red", "Stop 2: Fog under red"]
+  expect stops_on_slip(tab, 4)[..2]
+    == ["Stop 1: Anchors under red", "Stop 2: Fog under red, ministry and seal in pencil"]
   expect tab.texts(css("#slip-4 .clash")) == [
     "Your book sends it round again from Etiquette under red, and then sends it on from Fog under red in a way that doesn't fit stop 3.",
   ]
@@ -125,6 +180,7 @@ test "a case of each grade is drawn just as it was certified" {
   for stop in puzzle.printed.stops() {
     to = puzzle.printed.next(stop) else continue
     place = "#rule-{stop.office.name}-{stop.seal.name}.printed"
+    expect tab.attribute(css(place), "aria-label") == "{stop.text()}: to {to.text()}, printed"
     name = if grade is :junior { to.office.title } else { to.office.initial }
     expect tab.has_text(css(place), name) and tab.count(css("{place} .wax-{to.seal.name}")) == 1
   }

@@ -10,6 +10,23 @@ pub fn describe_mark(mark: Mark) -> Text {
   "{mark.office?.title else "somewhere"} under {mark.seal?.name else "some seal"}"
 }
 
+// A half is in pencil if it's known, though the Post Office didn't record it.
+pub fn describe_stop(number: Int, recorded: Mark, known: Mark) -> Text {
+  pencil = pencil_note(
+    recorded.office is none and known.office is not none,
+    recorded.seal is none and known.seal is not none,
+  )
+
+  "Stop {number}: {describe_mark(known)}{pencil}"
+}
+
+table pencil_note(is_office_penciled: Bool, is_seal_penciled: Bool) -> Str {
+  true  | true  => ", ministry and seal in pencil"
+  true  | false => ", ministry in pencil"
+  false | true  => ", seal in pencil"
+  false | false => ""
+}
+
 pub fn describe_clash(clash: Clash, lap: Lap, slip: Slip) -> Text {
   outcome = match clash {
     :wrong_turn(from, position) =>
@@ -25,8 +42,9 @@ pub fn describe_clash(clash: Clash, lap: Lap, slip: Slip) -> Text {
   }
 }
 
-pub fn describe_rule(stop: Stop, rule: Mark) -> Text {
-  if rule.is_blank() { "{stop.text()}: blank" } else { "{stop.text()}: to {describe_mark(rule)}" }
+pub fn describe_rule(stop: Stop, rule: Mark, is_printed: Bool) -> Text {
+  if rule.is_blank() { return "{stop.text()}: blank" }
+  "{stop.text()}: to {describe_mark(rule)}{if is_printed { ", printed" } else { "" }}"
 }
 
 // Points the way to a neighboring office on the map.
