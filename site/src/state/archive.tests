@@ -86,27 +86,29 @@ fn Move.make(self, tab: BrowserTab) {
   }
 }
 
-fn archive_with(rule: Str, hints_taken: Size) -> Archive {
+fn archive_with(rule: Str, is_closed: Bool = true, new_hints: Int = 0) -> Archive {
   entries = with_rule([Entry { stop: stop("Hr"), rule: mark("Er") }], stop("Ar"), mark(rule))
-  file = CaseFile { entries, hints_taken, is_closed: true }
+  var file = CaseFile { entries, hints_taken: 5 + new_hints, is_closed }
+  if new_hints > 0 { file.hinted_at = entries }
   Archive { files: Map.of(["junior-1"], code => (code, copy file)) }
 }
 
 test "every move builds on the newest saved work, even if this tab hasn't heard of it" {
-  move = Move.all[each(0..Move.all.size)]
+  (move, is_closed) = (Move.all[each(0..Move.all.size)], each(false, true))
   tab = open_tab("/")
   write_rules(tab, "Ar>Dr")
   tab.click("Undo")
   if move is :follow_hint { tab.click("Hint") }
-  tab.store(:local, files_key, json.encode(archive_with("Db", 5)), is_heard: false)
+  tab.store(:local, files_key, json.encode(archive_with("Db", is_closed)), is_heard: false)
   move.make(tab)
-  expect tab.stored(:local, files_key) == json.encode(archive_with(move.leaves, 5 + move.hints))
+  expect tab.stored(:local, files_key)
+    == json.encode(archive_with(move.leaves, is_closed, if is_closed { 0 } else { move.hints }))
 }
 
 test "a tab catches up when it's looked at again" {
   tab = open_tab("/")
   tab.hide()
-  tab.store(:local, files_key, json.encode(archive_with("Db", 0)), is_heard: false)
+  tab.store(:local, files_key, json.encode(archive_with("Db")), is_heard: false)
   tab.show()
   expect rule_in_book(tab, "Ar") == "Anchors under red: to Delays under blue"
 }
@@ -186,8 +188,8 @@ test "another tab's rules for the same case replace those that couldn't be saved
 const blanks: List<Text> = ["Ar", "Br"]
 
 type Seals = [Seal?; 2]
-type Work { seals: Seals = [none, none], hints: Int = 0 }
-type UnsavedWork { seals: Seals? = none, hints: Int = 0 }
+type Work { seals: Seals = [none, none], hints: Int = 0, hinted_at: Seals? = none }
+type UnsavedWork { seals: Seals? = none, hints: Int = 0, hinted_at: Seals? = none }
 type TabModel { open: Int = 0, unsaved: [UnsavedWork; 2] = [UnsavedWork {}; 2] }
 
 type BrowserModel {
@@ -198,15 +200,28 @@ type BrowserModel {
 
 fn BrowserModel.seen_in(self, who: Int, case: Int) -> Work {
   own = @tabs[who].unsaved[case]
-  Work { seals: own.seals else @saved[case].seals, hints: @saved[case].hints + own.hints }
+  Work {
+    seals: own.seals else @saved[case].seals,
+    hints: @saved[case].hints + own.hints,
+    hinted_at: if own.hinted_at is none { @saved[case].hinted_at } else { own.hinted_at },
+  }
 }
 
-// If there's room, a move saves all of its tab's work. Different rules replace the other tab's.
+// If there's room, a move saves all of its tab's work. Different rules replace the other tab's, and
+// a hint that both have just counted is counted once.
 fn BrowserModel.save(edit self, who: Int) {
   if @is_full { return }
   for case in 0..2 {
     work = @seen_in(who, case)
-    if work.seals != @saved[case].seals { @tabs[1 - who].unsaved[case].seals = none }
+    edit other = @tabs[1 - who].unsaved[case]
+    if work.seals != @saved[case].seals { other.seals = none }
+    if work.hints > @saved[case].hints {
+      if other.hinted_at == work.hinted_at { other.hints -= 1 }
+      if other.hints == 0 or other.hinted_at != (other.seals else work.seals) {
+        other.hinted_at = none
+      }
+    }
+
     @saved[case] = work
     @tabs[who].unsaved[case] = UnsavedWork {}
   }
@@ -228,7 +243,12 @@ fn BrowserModel.play(edit self, edit rng: Rng, tabs: [BrowserTab]) {
     8..=12 => {
       tab.click("Hint")
       tab.click("Dismiss the hint")
-      @tabs[who].unsaved[case].hints += 1
+      work = @seen_in(who, case)
+      if work.hinted_at != work.seals {
+        @tabs[who].unsaved[case].hints += 1
+        @tabs[who].unsaved[case].hinted_at = work.seals
+      }
+
       @save(who)
     }
     13..=16 => {
@@ -255,10 +275,18 @@ fn seals_shown(tab: BrowserTab) -> Seals {
   [shown[0], shown[1]]
 }
 
+fn seals_in(entries: [Entry]) -> Seals {
+  seals = blanks.map(word => entries.first_where(entry => entry.stop == stop(word))?.rule.seal)
+  [seals[0], seals[1]]
+}
+
 fn work_saved(tab: BrowserTab, case: Int) -> Work {
   file = saved_file(tab, "junior-{case + 1}")
-  seals = blanks.map(word => file.entries.first_where(entry => entry.stop == stop(word))?.rule.seal)
-  Work { seals: [seals[0], seals[1]], hints: file.hints_taken }
+  Work {
+    seals: seals_in(file.entries),
+    hints: file.hints_taken,
+    hinted_at: file.hinted_at.map(entries => seals_in(entries)),
+  }
 }
 
 test "two tabs show and save what a plain model does, as storage fills up and empties" {

@@ -103,7 +103,7 @@ fn revise(make_change: fn(edit List<Entry>)) {
     if newest.entries == @file.entries { return }
     @last_saved = (@docket, newest.entries)
     if @puzzle.is_solved_by(fill_in(@puzzle.printed, newest.entries)) {
-      newest.is_closed = true
+      newest.close()
       @selected = none
       Window.focus("certificate")
     }
@@ -125,4 +125,6 @@ pub fn erase() {
   write(stop, _ => Mark {})
 }
 
-pub fn count_hint() { archive.change(@docket, newest => newest.hints_taken += 1) }
+pub fn count_hint() {
+  archive.change(@docket, newest => newest.count_hint(@puzzle.printed))
+}

@@ -1,0 +1,112 @@
+import test_tabs { BrowserTab, css, open_blank_tab, open_tab }
+import ../playing { all_but_one_rule, write_rules }
+
+with test_tabs
+
+fn take_hint(tab: BrowserTab) {
+  tab.click("Hint")
+  expect tab.count(css("#memo")) == 1
+  tab.click("Dismiss the hint")
+}
+
+// Solves the first case from a blank book, and returns what the certificate says about hints.
+fn finish(tab: BrowserTab) -> Text {
+  if tab.is_enabled("Start over") {
+    tab.click("Start over")
+    tab.click("Shred them")
+  }
+
+  write_rules(tab, "{all_but_one_rule} Ib>Hr")
+  tab.texts(css("#hints-taken")).join("")
+}
+
+test "the same hint is counted once, even after a reload or in another tab" {
+  tab = open_tab("/")
+  take_hint(tab)
+  tab.click("Hint")
+  tab.reload()
+  take_hint(tab)
+  take_hint(open_tab("/"))
+  expect finish(tab) == "Solved with 1 hint."
+}
+
+test "a hint is counted once the rules have changed, and an uncounted one is given in full" {
+  tab = open_tab("/")
+  take_hint(tab)
+  for label in ["Hint", "Tell me", "Write it in", "Hint"] { tab.click(label) }
+
+  expect finish(tab) == "Solved with 2 hints."
+}
+
+test "it's the rules at the last counted hint that matter, however they were reached" {
+  tab = open_tab("/")
+  write_rules(tab, "Ar>Bb Dr>Eb")
+  take_hint(tab)
+
+  // These are the same rules, written in another order.
+  write_rules(tab, "Ar>D. Ar>B.")
+  take_hint(tab)
+  tab.click("Undo")
+  take_hint(tab)
+  tab.click("Redo")
+  take_hint(tab)
+  expect finish(tab) == "Solved with 3 hints."
+}
+
+test "a closed case's count doesn't change, even after Undo or Start over" {
+  tab = open_tab("/")
+  expect finish(tab) == "Solved without a single hint."
+  tab.click("Undo")
+  take_hint(tab)
+  tab.click("Redo")
+  expect tab.is_visible("Solved without a single hint.")
+  tab.click("Start over")
+  tab.click("Shred them")
+  take_hint(tab)
+  expect finish(tab) == "Solved without a single hint."
+}
+
+test "a count from the first release stands, and grows only if the case was never closed" {
+  (is_closed, total) = each((false, 4), (true, 3))
+  tab = open_blank_tab()
+  tab.store(
+    :local,
+    "nine-ministries.files",
+    `{"files":{"junior-1":{"entries":[],"hints_taken":3,"is_closed":` + "{is_closed}" + `}}}`,
+  )
+  tab.visit("/")
+  take_hint(tab)
+  take_hint(tab)
+  expect finish(tab) == "Solved with {total} hints."
+}
+
+test "an uncounted hint still saves what couldn't be saved before" {
+  tab = open_tab("/")
+  tab.set_storage_full(true)
+  take_hint(tab)
+  tab.set_storage_full(false)
+  take_hint(tab)
+  tab.reload()
+  expect finish(tab) == "Solved with 1 hint."
+}
+
+test "a hint that couldn't be saved isn't counted again for another tab's asking" {
+  (one, two) = (open_tab("/"), open_tab("/"))
+  one.set_storage_full(true)
+  take_hint(one)
+  one.set_storage_full(false)
+  take_hint(two)
+  expect finish(one) == "Solved with 1 hint."
+}
+
+test "another tab's hint doesn't spoil a closing that couldn't be saved" {
+  (one, two) = (open_tab("/"), open_tab("/"))
+  one.set_storage_full(true)
+  expect finish(one) == "Solved without a single hint."
+  one.set_storage_full(false)
+  take_hint(two)
+  one.click("Undo")
+  one.click("Redo")
+  one.reload()
+  expect one.is_visible("Solved without a single hint.")
+}
