@@ -65,7 +65,7 @@ fn save() {
 
   @slot.set(archive)
   if @slot.has_failed { return }
-  @saved = Reading { text: json.encode(archive), archive }
+  @saved = Reading { text: Storage.get(:local, files_key), archive }
   @unsaved.clear()
 }
 
