@@ -21,7 +21,7 @@ A closed case says how many hints it took. A hint isn't counted if the case's ru
 
 ## Saved work
 
-If a move can't be saved, the page says so, and the tab keeps it. Once there's room, that tab's next move saves all of its work, and keeps what other tabs saved meanwhile. If another tab has saved different rules for the same case, those replace the unsaved ones. The hints that both tabs counted are kept, and so is a closed stamp.
+If a move can't be saved, the page says so, and the tab keeps it. Once there's room, that tab's next move saves all of its work, and keeps what other tabs saved meanwhile. If another tab has saved different rules for the same case, those replace the unsaved ones. A closed stamp from either tab is kept, with the count that it was given for. Otherwise the two tabs' hints add up, and one that both have just asked for counts once.
 
 A case whose saved record can't be read opens as new, and the others are untouched. They all open as new only if the saved text can't be read as a whole. Either way the page says "Some saved work couldn't be read.", until that's dismissed. The damaged text is set aside before a save replaces it, under `nine-ministries.files.unread`, or `.unread.2` and so on if that's taken. If there's no room for that, the save fails. An entry that can be read but breaks the rules is left out quietly.
 
@@ -49,6 +49,8 @@ The brief left these open, and they were decided here:
 - **Slips don't mislead.** One is judged explained exactly when the book sends its letter as it says. While the book can still be finished so as to explain a slip, that slip isn't disputed and its pencil marks are true. A full book leaves every slip explained or disputed.
 - **A dispute's reason is true.** It shows in the slip's marks, at the stops that it names, and each pencil mark comes from the book's rule for a stop that leads there. Unless an unfinished rule holds it up first, a test letter does just what the dispute says. So does any letter that keeps to the slip and the book as far as that stop, however it crosses the gaps. The exception is a dispute that sends a complaint's letter "round again", which names the rule that closes the loop. That rule is proved to be penciled into the loop. That the dispute depends on it is only tested.
 - **Hints don't lie.** A rule that's called wrong is wrong, and a wrong rule is pointed out before any other hint. A rule that's suggested is right, is news, and is forced by the book and the slip that's named. That slip's letter really takes the step between the two stops that are named. No hint is about a printed rule.
+- **Asking for a hint adds one to the count,** unless the case has been closed or its rules are those of its last counted hint. Then it changes nothing.
+- **Merging a case's unsaved work with another tab's save** keeps the unsaved rules unless the other tab changed the case's rules, and then takes theirs. It keeps a closed stamp from either, and a closed case's count. If both closed it, that's the saved count. When to merge, and the exact total of two tabs' hints, are only tested.
 - **No two cases share a code,** which is what a link and saved work name a case by.
 - **Start over only runs after a yes** to a question. This one relies on Stet's experimental model of a page.
 
@@ -66,13 +68,17 @@ The setter isn't proved. Its work is checked each time that a case is opened, an
 - That the page shows the certified case, that writing its rules closes it, and that every memo on the way through is true. Each is tried on one case of each grade.
 - That writing, Undo, Redo, Start over and reloading agree with a plain model, over 400 random steps.
 - That each move builds on the newest saved work, even if this tab was asleep when another saved it.
+- That work which couldn't be saved is saved by the next move, along with what other tabs saved. Two tabs agree with a plain model over 400 random steps, as storage fills up and empties.
+- That a damaged record costs no other case its work, and is reported and set aside. Sixteen kinds of damage are tried, and five ways for a tab to come upon it.
+- That a hint's count survives a reload, and that nothing else changes a closed case's count.
+- That what a screen reader calls pencil is what's drawn in pencil, for a random book in one case of each grade.
 - All else that the page draws and does: its other words, the map, the test letter's travels, the keys, saving, two tabs at once, and fitting a phone.
 
 To check it all, run `stet prove --thorough` and `stet test --thorough --scripts`.
 
 ## The code
 
-- site/src/rules has the game, with no state or views. Read town, mark, book, journey and slip first. Then deduction reasons about slips, puzzle certifies a case, and setter invents one.
+- site/src/rules has the game, with no state or views. Read town, mark, book, journey and slip first. Then deduction reasons about slips, puzzle certifies a case, and setter invents one. The player's work on a case, and how its hints are counted, is in case_file.
 - site/src/state has the open case, the saved work, the test letter, hints and keys.
 - site/src/views has what's drawn, each with its styles and its page tests.
 
