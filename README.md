@@ -23,7 +23,7 @@ A closed case says how many hints it took. A hint isn't counted if the case's ru
 
 If a move can't be saved, the page says so, and the tab keeps it. Once there's room, that tab's next move saves all of its work, and keeps what other tabs saved meanwhile. If another tab has saved different rules for the same case, those replace the unsaved ones. A closed stamp from either tab is kept, with the count that it was given for. Otherwise the two tabs' hints add up, and one that both have just asked for counts once.
 
-A case whose saved record can't be read opens as new, and the others are untouched. They all open as new only if the saved text can't be read as a whole. Either way the page says "Some saved work couldn't be read.", until that's dismissed. The damaged text is set aside before a save replaces it, under `nine-ministries.files.unread`, or `.unread.2` and so on if that's taken. If there's no room for that, the save fails. An entry that can be read but breaks the rules is left out quietly.
+A case whose saved record can't be read opens as new, and the others are untouched. They all open as new only if the saved text can't be read as a whole. A tab that's already open shows the same, apart from any case that it has unsaved work on. Either way the page says "Some saved work couldn't be read.", until that's dismissed. The damaged text is set aside before a save replaces it, under `nine-ministries.files.unread`, or `.unread.2` and so on if that's taken. If there's no room for that, the save fails. An entry that can be read but breaks the rules is left out quietly.
 
 ## Limits
 
@@ -70,7 +70,7 @@ The setter isn't proved. Its work is checked each time that a case is opened, an
 - That each move builds on the newest saved work, even if this tab was asleep when another saved it.
 - That work which couldn't be saved is saved by the next move, along with what other tabs saved. Two tabs agree with a plain model over 400 random steps, as storage fills up and empties.
 - That a damaged record costs no other case its work, and is reported and set aside. Sixteen kinds of damage are tried, and five ways for a tab to come upon it.
-- That a hint's count survives a reload, and that nothing else changes a closed case's count.
+- That a repeated hint is still free after a reload or in another tab, and that Undo and Start over leave a closed case's count alone.
 - That what a screen reader calls pencil is what's drawn in pencil, for a random book in one case of each grade.
 - All else that the page draws and does: its other words, the map, the test letter's travels, the keys, saving, two tabs at once, and fitting a phone.
 
