@@ -13,17 +13,30 @@ Pick a blank in the rule book, or a whole stop on a slip, and choose the next mi
 
 With a rule open, A to I choose the ministry, 1 to 4 choose the seal, and the arrows move through the book.
 
-There are 250 cases in each of four grades, with two to four seals. The address names the case, as in `?case=registrar-12`, so it can be shared. Your work is kept in the browser, and shared between tabs. Undo goes back as far as when the case was opened, or another tab last changed its rules.
+There are 250 cases in each of four grades, with two to four seals. The address names the case, as in `?case=registrar-12`, so it can be shared. Your work is kept in the browser, and shared between tabs. Undo goes back as far as when the case was opened, or another tab last changed its rules or notes.
 
-A screen reader tells evidence from guesses. A stop on a slip says which of its known halves are in pencil, and a printed rule says that it's printed.
+A screen reader tells evidence from guesses. A stop on a slip says which of its known halves are in pencil and which are supposed, and a printed rule says that it's printed.
 
-A closed case says how many hints it took. A hint isn't counted if the case's rules are exactly what they were at its last counted hint, even after a reload or in another tab. Once a case has been closed, its count never changes. An uncounted hint is still given in full.
+A closed case says how many hints it took. A hint isn't counted if the case's rules are exactly what they were at its last counted hint, even after a reload or in another tab. For a hint about notes, the notes have to be what they were too. Once a case has been closed, its count never changes. An uncounted hint is still given in full.
+
+## Notes
+
+Open a stop, and give each half that the Post Office didn't record a shortlist of ministries or seals. Choosing one adds it, or takes it off again. A click on a whole stop opens its rule, which then has a button for that stop's notes. A stop or a rule is open, never both. Each change is one step of Undo, and Start over clears notes as well as rules. A case that has only notes counts as begun.
+
+Tab reaches one stop on each slip, and the arrows go on from there: left and right along a slip, and up and down between slips. They open each stop that they reach, whole or not. With a stop open, A to I and 1 to 4 choose, Backspace clears, and Escape closes.
+
+- **Supposing.** The record comes first, and then the pencil. A half that's still unknown and has a shortlist of one is supposed, and is drawn in a dashed box. The book's rules carry on from there as the pencil does, and what they fill is supposed too. A longer shortlist shows small while its half is unknown, as a count if it has over four ministries. The stop's label lists every choice, with "or" between each two.
+- **Misfits.** A slip with no stamp says where its notes don't fit. That's at a penciled or supposed half that its shortlist leaves out, or wherever the slip would be disputed if its supposed halves had been recorded. It names the lowest such stop, even if that's the start of a loop, which a dispute would come to last. A stop that repeats, or is delivered too early, is named itself, whatever its rule would do next.
+- **An Explained slip** shows no notes and takes none. They come back if it loses that stamp.
+- **Hints.** A note is wrong if it leaves out what really happened. After any wrong rule, Hint points out the first wrong note on a slip that isn't Explained, and opens its stop. That memo goes when the note is no longer wrong, or the rules change. Notes don't affect other hints, or dismiss them.
+
+Notes never change a rule, a pencil mark, a stamp, a test letter, or whether the case closes.
 
 ## Saved work
 
-If a move can't be saved, the page says so, and the tab keeps it. Once there's room, that tab's next move saves all of its work, and keeps what other tabs saved meanwhile. If another tab has saved different rules for the same case, those replace the unsaved ones. A closed stamp from either tab is kept, with the count that it was given for. Otherwise the two tabs' hints add up, and one that both have just asked for counts once.
+If a move can't be saved, the page says so, and the tab keeps it. Once there's room, that tab's next move saves all of its work, and keeps what other tabs saved meanwhile. If another tab has saved different rules for the same case, those replace the unsaved ones. The same goes for notes, which are judged apart from the rules. A closed stamp from either tab is kept, with the count that it was given for. Otherwise the two tabs' hints add up, and one that both have just asked for counts once.
 
-A case whose saved record can't be read opens as new, and the others are untouched. They all open as new only if the saved text can't be read as a whole. A tab that's already open shows the same, apart from any case that it has unsaved work on. Either way the page says "Some saved work couldn't be read.", until that's dismissed. The damaged text is set aside before a save replaces it, under `nine-ministries.files.unread`, or `.unread.2` and so on if that's taken. If there's no room for that, the save fails. An entry that can be read but breaks the rules is left out quietly.
+A case whose saved record can't be read opens as new, and the others are untouched. They all open as new only if the saved text can't be read as a whole. A tab that's already open shows the same, apart from any case that it has unsaved work on. Either way the page says "Some saved work couldn't be read.", until that's dismissed. The damaged text is set aside before a save replaces it, under `nine-ministries.files.unread`, or `.unread.2` and so on if that's taken. If there's no room for that, the save fails. An entry that can be read but breaks the rules is left out quietly. So is all of a stop's note, if there's no such stop, or it lists a recorded half or a seal that isn't in use.
 
 ## Limits
 
