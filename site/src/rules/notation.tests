@@ -3,6 +3,7 @@
 import ./book { Book }
 import ./journey { Fate, Letter }
 import ./mark { Mark }
+import ./note { Jotting, Note, Place }
 import ./slip { Slip }
 import ./town { Office, Seal, SealCount, Stop }
 
@@ -41,4 +42,27 @@ pub fn spelled(written: [Mark]) -> Text {
       "{mark.office?.initial else "."}{seal else "."}"
     })
     .join(" ")
+}
+
+// Reads shortlists such as "AErb". A dot is a blank note.
+pub fn note(word: Str) -> Note {
+  Note {
+    offices: Office.all.filter(office => word.contains(office.initial)),
+    seals: Seal.all.filter(seal => word.contains(["r", "b", "y", "g"][Int(seal)])),
+  }
+}
+
+// Reads "1.5" as slip 1, stop 5, counting from one as the page does.
+pub fn place(word: Str) -> Place {
+  [slip, stop] = word.split('.').list().filter_map(number => number.to_int())
+    else panic("{word} isn't a place")
+  Place { slip: slip - 1, position: stop - 1 }
+}
+
+// Reads notes such as "1.5=AErb 2.2=b".
+pub fn jottings(words: Str) -> List<Jotting> {
+  words.words().list().map(word => {
+    (where_to, some(choices)) = word.cut('=') else panic("{word} isn't a note")
+    Jotting { place: place(where_to), note: note(choices) }
+  })
 }

@@ -1,0 +1,110 @@
+// The player's notes on the slips.
+import ./mark { Mark }
+import ./puzzle { Puzzle }
+import ./town { Office, Seal, Stop }
+
+// A shortlist for each half of a stop. An empty one says nothing.
+pub data Note { offices: List<Office> = [], seals: List<Seal> = [] }
+
+pub type Choice = office(Office) | seal(Seal)
+
+// A stop on one of a case's slips, counting from 0. Saved text could name one that isn't there.
+pub data Place { slip: Int, position: Int }
+
+// A note, as it's saved.
+pub data Jotting { place: Place, note: Note }
+
+pub fn Note.is_blank(self) -> Bool { @offices.is_empty() and @seals.is_empty() }
+
+pub fn Note.has(self, choice: Choice) -> Bool {
+  match choice {
+    :office(office) => @offices.has(office)
+    :seal(seal) => @seals.has(seal)
+  }
+}
+
+// Adds the choice, or takes it off again.
+pub fn Note.toggled(self, choice: Choice) -> Note {
+  claim every other: Choice { result.has(other) == (@has(other) != (other == choice)) }
+
+  Note {
+    offices: Office.all.filter(office => @offices.has(office) != (choice == :office(office))),
+    seals: Seal.all.filter(seal => @seals.has(seal) != (choice == :seal(seal))),
+  }
+}
+
+// The same choices, once each and in the book's order.
+fn Note.tidied(self) -> Note {
+  claim every choice: Choice { result.has(choice) == @has(choice) }
+
+  Note {
+    offices: Office.all.filter(office => @offices.has(office)),
+    seals: Seal.all.filter(seal => @seals.has(seal)),
+  }
+}
+
+// Only a half that the Post Office didn't record has a shortlist, and only of the case's seals.
+pub fn is_allowed(puzzle: Puzzle, place: Place, note: Note) -> Bool {
+  slip = puzzle.slips.get(place.slip) else return false
+  recorded = slip.marks.get(place.position) else return false
+  (recorded.office is none or note.offices.is_empty())
+    and (recorded.seal is none or note.seals.is_empty())
+    and note.seals.all(seal => Int(seal) < puzzle.printed.seal_count)
+}
+
+// Saved text could hold several notes for a stop, and the last that's allowed counts.
+pub fn note_at(puzzle: Puzzle, jottings: [Jotting], place: Place) -> Note {
+  claim result.is_blank() or is_allowed(puzzle, place, result)
+
+  jotting = jottings
+      .filter(jotting => jotting.place == place and is_allowed(puzzle, place, jotting.note))
+      .last()
+    else return Note {}
+  jotting.note.tidied()
+}
+
+// A note for each stop of each slip.
+pub fn lay_out(puzzle: Puzzle, jottings: [Jotting]) -> List<List<Note>> {
+  claim result.size == puzzle.slips.size
+  claim every slip in 0..result.size {
+    result[slip].size == puzzle.slips[slip].marks.size and every position in 0..result[slip].size {
+      result[slip][position] == note_at(puzzle, jottings, Place { slip, position })
+    }
+  }
+
+  List.filled_by(
+    puzzle.slips.size,
+    slip => List.filled_by(
+      puzzle.slips[slip].marks.size,
+      position => note_at(puzzle, jottings, Place { slip, position }),
+    ),
+  )
+}
+
+// The jottings with one stop's note replaced. A blank note needs no jotting.
+pub fn with_note(jottings: [Jotting], place: Place, note: Note) -> List<Jotting> {
+  // The saved work doesn't grow as a note is rewritten.
+  claim result.count(jotting => jotting.place == place) == if note.is_blank() { 0 } else { 1 }
+
+  var changed = jottings.filter(jotting => jotting.place != place)
+  if not note.is_blank() { changed.push(Jotting { place, note }) }
+  changed
+}
+
+// Whatever was saved before, an allowed note reaches its stop, and no other note changes.
+pub proof fn notes_reach_their_stops(
+  puzzle: Puzzle,
+  jottings: [Jotting],
+  place: Place,
+  note: Note,
+  other: Place,
+) {
+  require is_allowed(puzzle, place, note) and other != place
+
+  spec after = with_note(jottings, place, note)
+  claim every choice: Choice {
+    note_at(puzzle, after, place).has(choice) == note.has(choice)
+  }
+
+  claim note_at(puzzle, after, other) == note_at(puzzle, jottings, other)
+}
