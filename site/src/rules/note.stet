@@ -23,6 +23,24 @@ pub fn Note.has(self, choice: Choice) -> Bool {
   }
 }
 
+// Whether neither shortlist leaves out a half that the mark has.
+pub fn Note.fits(self, mark: Mark) -> Bool {
+  if mark.office is some(office) and not (@offices.is_empty() or @offices.has(office)) {
+    return false
+  }
+
+  if mark.seal is some(seal) and not (@seals.is_empty() or @seals.has(seal)) { return false }
+  true
+}
+
+// The halves whose shortlists are down to one.
+pub fn Note.sole_choices(self) -> Mark {
+  Mark {
+    office: if @offices is [office] { office } else { none },
+    seal: if @seals is [seal] { seal } else { none },
+  }
+}
+
 // Adds the choice, or takes it off again.
 pub fn Note.toggled(self, choice: Choice) -> Note {
   claim every other: Choice { result.has(other) == (@has(other) != (other == choice)) }

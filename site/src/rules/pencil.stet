@@ -13,6 +13,13 @@ pub type Clash =
   | early_delivery(position: Size)
   | early_repeat(position: Size, earlier: Size)
 
+// The stop that doesn't fit, is delivered too early, or repeats.
+pub fn Clash.position(self) -> Size {
+  match self {
+    :wrong_turn(_, position) | :early_delivery(position) | :early_repeat(position, _) => position
+  }
+}
+
 // When the letter meets a clash. On a complaint, it may take the rule that closes the loop to bring
 // one about. That's the rule for `from`, which is the slip's last stop.
 pub type Lap = first | second(from: Stop)
@@ -134,16 +141,27 @@ fn find_clash(marks: [Mark], slip: Slip, book: Book) -> Clash? {
     every position in 0..marks.size { is_clear(position, marks, slip, book) }
   }
 
-  for position, mark in marks {
+  for position in 0..marks.size {
     invariant every done in 0..position { is_clear(done, marks, slip, book) }
 
-    after = slip.position_after(position) else continue
-    if mark.office == slip.letter.to { return :early_delivery(position) }
-    here = mark.stop() else continue
-    if marks[..position].find(mark) is some(earlier) { return :early_repeat(position, earlier) }
-    if not marks[after].agrees_with(book.rule(here)) { return :wrong_turn(here, after) }
+    if clash_at(position, marks, slip, book) is some(clash) { return clash }
   }
 
+  none
+}
+
+// What goes wrong as the letter leaves this stop, if anything does.
+pub fn clash_at(position: Size, marks: [Mark], slip: Slip, book: Book) -> Clash? {
+  proved require position < marks.size and marks.size == slip.marks.size
+  claim (result is none) == is_clear(position, marks, slip, book)
+  claim if result is some(clash) { is_shown(clash, marks, slip, book) }
+
+  mark = marks[position]
+  after = try slip.position_after(position)
+  if mark.office == slip.letter.to { return :early_delivery(position) }
+  here = try mark.stop()
+  if marks[..position].find(mark) is some(earlier) { return :early_repeat(position, earlier) }
+  if not marks[after].agrees_with(book.rule(here)) { return :wrong_turn(here, after) }
   none
 }
 
