@@ -1,6 +1,8 @@
 import json { Json }
 import ./book { Book }
 import ./entries { Entry, fill_in }
+import ./note { Jotting, lay_out }
+import ./puzzle { Puzzle }
 
 // The player's work on one case. A case stays closed once it has been solved, even if its book is
 // changed afterward.
@@ -10,6 +12,7 @@ pub data CaseFile {
   is_closed: Bool = false,
   // The entries as they were at the last counted hint. Older files don't say.
   hinted_at: List<Entry>? = none,
+  notes: List<Jotting> = [],
 }
 
 pub CaseFile is Json
@@ -37,14 +40,17 @@ pub fn CaseFile.close(edit self) {
 }
 
 // This file grew from `base` and couldn't be saved, and now another tab has saved `theirs`. Keeps
-// the work of both, except that their rules win if they've changed them.
-pub fn CaseFile.merge(edit self, base: CaseFile, theirs: CaseFile, printed: Book) {
+// the work of both, except that their rules win if they've changed them, and so do their notes.
+pub fn CaseFile.merge(edit self, base: CaseFile, theirs: CaseFile, puzzle: Puzzle) {
   claim @entries
-    == if are_same_rules(theirs.entries, base.entries, printed) {
+    == if are_same_rules(theirs.entries, base.entries, puzzle.printed) {
       old @entries
     } else {
       theirs.entries
     }
+
+  claim @notes
+    == if are_same_notes(theirs.notes, base.notes, puzzle) { old @notes } else { theirs.notes }
 
   claim @is_closed == (old @is_closed or theirs.is_closed)
 
@@ -61,12 +67,13 @@ pub fn CaseFile.merge(edit self, base: CaseFile, theirs: CaseFile, printed: Book
       and @hints_taken <= old @hints_taken + theirs.hints_taken - base.hints_taken
   }
 
-  if not are_same_rules(theirs.entries, base.entries, printed) { @entries = theirs.entries }
+  if not are_same_rules(theirs.entries, base.entries, puzzle.printed) { @entries = theirs.entries }
+  if not are_same_notes(theirs.notes, base.notes, puzzle) { @notes = theirs.notes }
   if theirs.is_closed {
     @hints_taken = theirs.hints_taken
     @close()
   } else if not @is_closed {
-    @merge_hints(base, theirs, printed)
+    @merge_hints(base, theirs, puzzle.printed)
   }
 }
 
@@ -87,4 +94,9 @@ fn CaseFile.was_hinted_at(self, entries: [Entry], printed: Book) -> Bool {
 // The order of the entries doesn't matter, and nor do any that the book leaves out.
 fn are_same_rules(first: [Entry], second: [Entry], printed: Book) -> Bool {
   fill_in(printed, first) == fill_in(printed, second)
+}
+
+// Nor does the order of the notes, or any that aren't allowed.
+fn are_same_notes(first: [Jotting], second: [Jotting], puzzle: Puzzle) -> Bool {
+  lay_out(puzzle, first) == lay_out(puzzle, second)
 }

@@ -1,15 +1,23 @@
 import ./entries { with_rule }
-import ./notation { book_of, mark, stop }
+import ./grade { Docket }
+import ./notation { jottings, mark, stop }
+import ./note { with_note }
+import ./setter { set_puzzle }
 
-const printed = book_of(2, "Cr>Fr")
+// Its rule for "Cr" is printed.
+const first_case = set_puzzle(Docket { grade: :junior, number: 1 })
 
-// Plays moves such as "Ar>Bb ?", where a question mark is a hint.
+// Plays moves such as "Ar>Bb 1.5=AE ?", which are a rule, a note and a hint.
 fn played(moves: Str, take file: CaseFile = CaseFile {}) -> CaseFile {
   for move in moves.words() {
     if move.cut('>') is (from, some(to)) {
       file.entries = with_rule(file.entries, stop(from), mark(to))
+    } else if move != "?" {
+      for jotting in jottings(move) {
+        file.notes = with_note(file.notes, jotting.place, jotting.note)
+      }
     } else {
-      file.count_hint(printed)
+      file.count_hint(first_case.printed)
     }
   }
 
@@ -32,7 +40,7 @@ test "two tabs' hints add up, and asking again about the rules that stand is sti
 
   base = played("? Hr>Er")
   var file = played(own, file: base)
-  file.merge(base, played(theirs, file: base), printed)
+  file.merge(base, played(theirs, file: base), first_case)
   expect file.hints_taken == 1 + total
   expect played("?", file: file) == file
 }
@@ -40,6 +48,23 @@ test "two tabs' hints add up, and asking again about the rules that stand is sti
 test "the same rules in another order replace nothing" {
   base = played("Ar>Bb Dr>Eb")
   var file = played("Eb>Fr", file: base)
-  file.merge(base, played("Ar>Db Ar>Bb", file: base), printed)
+  file.merge(base, played("Ar>Db Ar>Bb", file: base), first_case)
   expect file == played("Ar>Bb Dr>Eb Eb>Fr")
+}
+
+test "another tab's rules and notes each replace only their own kind, and only if they changed" {
+  (theirs, merged) = each(
+    ("Hr>Er", "Hr>Er 4.3=I"),
+    ("2.2=r", "Dr>Eb 2.2=r"),
+    ("1.5=.", "Dr>Eb 1.5=."),
+    ("Hr>Er 2.2=r", "Hr>Er 2.2=r"),
+    // These are the same notes in another order, and then with one that isn't allowed.
+    ("1.5=. 1.5=A", "Dr>Eb 4.3=I"),
+    ("1.1=B", "Dr>Eb 4.3=I"),
+  )
+
+  base = played("Ar>Bb 1.5=A 1.2=B")
+  var file = played("Dr>Eb 4.3=I", file: base)
+  file.merge(base, played(theirs, file: base), first_case)
+  expect file == played(merged, file: base)
 }

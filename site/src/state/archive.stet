@@ -77,7 +77,7 @@ fn read_again() {
     // A record that's missing or damaged isn't another tab's work, so it replaces nothing.
     theirs = newest.archive.files.get(docket.code()) else continue
     base = @saved.file_for(docket)
-    if theirs != base { file.merge(base, theirs, set_puzzle(docket).printed) }
+    if theirs != base { file.merge(base, theirs, set_puzzle(docket)) }
   }
 
   @saved = newest
