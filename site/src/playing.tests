@@ -1,6 +1,6 @@
 // Plays the page and reads it back, for the page tests.
 import test_tabs { BrowserTab, css }
-import ./rules/notation { mark, stop }
+import ./rules/notation { jottings, mark, place, stop }
 import ./rules/town { Office }
 
 // The first case's solution, but for the rule "Ib>Hr".
@@ -28,6 +28,32 @@ pub fn write_rules(tab: BrowserTab, rules: Str) {
     if mark(to).office is some(office) { tab.click("Send to {office.title}") }
     if mark(to).seal is some(seal) { tab.click("Reseal in {seal.name}") }
   }
+}
+
+// A stop such as "1.5", which is on slip 1.
+pub fn postmark(word: Str) -> Text {
+  css("#stop-{place(word).slip + 1}-{place(word).position + 1}")
+}
+
+// Opens a stop's notes with the pointer. A whole stop opens its rule first.
+pub fn open_stop(tab: BrowserTab, word: Str) {
+  tab.click(postmark(word))
+  if tab.is_visible("Close the rule") { tab.click("Notes on stop {place(word).position + 1}") }
+}
+
+// Makes choices such as "1.5=AErb 2.2=b" with the pointer.
+pub fn take_notes(tab: BrowserTab, notes: Str) {
+  for jotting in jottings(notes) {
+    open_stop(tab, "{jotting.place.slip + 1}.{jotting.place.position + 1}")
+    for office in jotting.note.offices { tab.click("Shortlist {office.title}") }
+    for seal in jotting.note.seals { tab.click("Shortlist {seal.name}") }
+  }
+}
+
+// Opens a stop, and reads back what's chosen there.
+pub fn chosen_at(tab: BrowserTab, word: Str) -> Text {
+  open_stop(tab, word)
+  tab.texts(css("#open-stop [aria-pressed=true]")).join(" ")
 }
 
 pub fn send_test_letter(tab: BrowserTab, from: Str, to: Office) {

@@ -6,6 +6,7 @@ import ../rules/book { is_lawful }
 import ../rules/entries { Entry, fill_in, with_rule }
 import ../rules/grade { Docket }
 import ../rules/mark { Mark }
+import ../rules/note { Choice, Jotting, Note, Place, is_allowed, lay_out, note_at, with_note }
 import ../rules/pencil { work_through }
 import ../rules/setter { set_puzzle }
 import ../rules/town { Office, Seal, Stop }
@@ -17,12 +18,22 @@ live requested = Docket.from_code(router.query("case") else "")
 pub live docket = @requested else archive.last_docket else first_docket
 pub live file = archive.file_for(@docket)
 
-// The stop whose rule is open for writing.
-pub var selected: Stop? = none
+// What's open for writing. A rule may have been opened from a stop on a slip.
+type Opened = nothing | rule(Stop, from: Place?) | notes(Place)
 
-// Undo's steps, and the case and the entries that they lead up to.
-var history = History<List<Entry>>.new()
-var last_saved: (Docket, List<Entry>)? = none
+var opened = Opened.nothing
+pub live selected: Stop? = if @opened is :rule(stop, _) { stop } else { none }
+pub live selected_from: Place? = if @opened is :rule(_, from) { from } else { none }
+pub live open_place: Place? = if @opened is :notes(place) { place } else { none }
+
+// The part of a file that Undo covers.
+data Writing { entries: List<Entry> = [], notes: List<Jotting> = [] }
+
+live writing = Writing { entries: @file.entries, notes: @file.notes }
+
+// Undo's steps, and the case and the writing that they lead up to.
+var history = History<Writing>.new()
+var last_saved: (Docket, Writing)? = none
 pub live can_undo = @history.can_undo()
 pub live can_redo = @history.can_redo()
 
@@ -30,6 +41,8 @@ pub live puzzle = set_puzzle(@docket)
 pub live book = fill_in(@puzzle.printed, @file.entries)
 pub live is_solved = @puzzle.is_solved_by(@book)
 pub live workings = @puzzle.slips.map(slip => work_through(slip, @book))
+pub live notes = lay_out(@puzzle, @file.notes)
+pub live has_notes = @notes.any(on_slip => on_slip.any(note => not note.is_blank()))
 
 // The address always names the case, so that it can be shared, and so that another tab can't change
 // it.
@@ -46,65 +59,81 @@ task name_case {
 task open_case {
   restart on @docket
 
-  @selected = none
+  close()
   archive.remember(@docket)
 }
 
 task watch_history {
-  restart on @docket, @file.entries
+  restart on @docket, @writing
 
   forget_stale_history()
 }
 
-// Undo must never put back another case's entries, or erase what another tab has written.
+// Undo must never put back another case's writing, or erase what another tab has written.
 fn forget_stale_history() {
-  if @last_saved != (@docket, @file.entries) { @history.clear() }
+  if @last_saved != (@docket, @writing) { @history.clear() }
 }
 
 pub fn address_of(wanted: Docket) -> Href { "?case={wanted.code()}" }
 
 pub fn is_printed(stop: Stop) -> Bool { not @puzzle.printed.rule(stop).is_blank() }
 
-pub fn select(stop: Stop?) { @selected = stop }
+pub fn select(stop: Stop, from: Place? = none) { @opened = :rule(stop, from) }
+
+pub fn open_notes(place: Place) { @opened = :notes(place) }
+
+// Opens the stop's notes, and brings it into view with the focus.
+pub fn go_to(place: Place) {
+  open_notes(place)
+  Window.focus(id_of(place))
+}
+
+pub fn id_of(place: Place) -> HtmlName { "stop-{place.slip + 1}-{place.position + 1}" }
+
+pub fn close() { @opened = :nothing }
 
 // Opens the office's first unfinished rule, or its next rule if one is open already.
 pub fn select_in(office: Office) {
   if @selected is some(stop) and stop.office == office {
-    @selected = Stop { office, seal: Seal.all[(Int(stop.seal) + 1) % @book.seal_count] }
+    select(Stop { office, seal: Seal.all[(Int(stop.seal) + 1) % @book.seal_count] })
   } else {
-    @selected = @book.unfinished().first_where(stop => stop.office == office)
-      else Stop { office, seal: :red }
+    unfinished = @book.unfinished().first_where(stop => stop.office == office)
+    select(unfinished else Stop { office, seal: :red })
   }
 }
 
 // `rewrite` is given the rule as it stands, which another tab may have changed since it was drawn.
 pub fn write(stop: Stop, rewrite: fn(Mark) -> Mark) {
   if is_printed(stop) { return }
-  revise(entries => {
+  revise(draft => {
     rule = rewrite(@book.rule(stop))
     if rule == @book.rule(stop) or not is_lawful(@book.seal_count, stop, rule) { return }
-    @history.record(entries)
-    entries = with_rule(entries, stop, rule)
+    @history.record(draft)
+    draft.entries = with_rule(draft.entries, stop, rule)
   })
 }
 
 pub fn start_over() {
-  revise(entries => @history.change(edit entries, it => it.clear()))
+  revise(draft => @history.change(edit draft, it => it = Writing {}))
 }
 
-pub fn undo() { revise(entries => @history.undo(edit entries)) }
+pub fn undo() { revise(draft => @history.undo(edit draft)) }
 
-pub fn redo() { revise(entries => @history.redo(edit entries)) }
+pub fn redo() { revise(draft => @history.redo(edit draft)) }
 
-fn revise(make_change: fn(edit List<Entry>)) {
+fn revise(make_change: fn(edit Writing)) {
   archive.change(@docket, newest => {
     forget_stale_history()
-    make_change(edit newest.entries)
-    if newest.entries == @file.entries { return }
-    @last_saved = (@docket, newest.entries)
+    var draft = copy @writing
+    make_change(edit draft)
+    if draft == @writing { return }
+    @last_saved = (@docket, draft)
+    newest.notes = draft.notes
+    if draft.entries == newest.entries { return }
+    newest.entries = draft.entries
     if @puzzle.is_solved_by(fill_in(@puzzle.printed, newest.entries)) {
       newest.close()
-      @selected = none
+      close()
       Window.focus("certificate")
     }
   })
@@ -123,6 +152,40 @@ pub fn write_seal(seal: Seal?) {
 pub fn erase() {
   stop = @selected else return
   write(stop, _ => Mark {})
+}
+
+pub fn note_on(place: Place) -> Note { note_at(@puzzle, @file.notes, place) }
+
+pub fn is_explained(slip: Int) -> Bool { @workings.get(slip)?.verdict == :explained }
+
+// An Explained slip shows no notes, so it takes none.
+pub fn offers(place: Place, choice: Choice) -> Bool {
+  not is_explained(place.slip) and is_allowed(@puzzle, place, Note {}.toggled(choice))
+}
+
+pub fn takes_notes(place: Place) -> Bool {
+  offers(place, :office(:anchors)) or offers(place, :seal(:red))
+}
+
+pub fn choose(place: Place, choice: Choice) {
+  revise(draft => {
+    if not offers(place, choice) { return }
+    @history.record(draft)
+    draft.notes = with_note(draft.notes, place, note_on(place).toggled(choice))
+  })
+}
+
+pub fn clear_stop(place: Place) { clear_notes(other => other == place) }
+
+pub fn clear_slip(slip: Int) { clear_notes(place => place.slip == slip) }
+
+fn clear_notes(is_cleared: fn(Place) -> Bool) {
+  revise(draft => {
+    kept = draft.notes.filter(it => is_explained(it.place.slip) or not is_cleared(it.place))
+    if lay_out(@puzzle, kept) == @notes { return }
+    @history.record(draft)
+    draft.notes = kept
+  })
 }
 
 pub fn count_hint() {

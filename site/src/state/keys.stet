@@ -42,7 +42,7 @@ fn run(action: Action) {
     :send_to(office) => send_to(office)
     :reseal(seal) => desk.write_seal(seal)
     :erase => desk.erase()
-    :close => desk.select(none)
+    :close => desk.close()
     :undo => desk.undo()
     :redo => desk.redo()
     :hint => hints.ask()

@@ -15,6 +15,7 @@
 .lost { border-style: dashed; background: #fffdf540 }
 .postmark:enabled:hover .face { border-color: var(--ink) }
 .selected .face { background: var(--highlighter); box-shadow: 0 0 0 1.5px var(--ink) }
+.postmark[aria-current] .face { background: #efe1f8; box-shadow: 0 0 0 2px var(--supposed) }
 
 .position { position: absolute; top: 1px; left: 2px; color: var(--ink-soft); font: 0.58rem/1 var(--font-typed) }
 .initial { font: 700 1.25rem/1.1 var(--font-typed) }

@@ -1,6 +1,7 @@
 import icons { Icon }
 import ../rules/town { Stop }
 import ../state/desk
+import ./note_editor { NoteEditor }
 import ./wax { Wax }
 import ./words { arrow }
 
@@ -21,16 +22,28 @@ pub view RuleEditor() {
             <Icon name={icons.eraser}/>"Erase"
           </button>
         }
-        <button class="ghost small icon" aria-label="Close the rule" on.click={desk.select(none)}>
+        if desk.selected_from is some(place) and desk.takes_notes(place) {
+          <button
+            class="ghost small"
+            aria-label="Notes on stop {place.position + 1}"
+            on.click={desk.go_to(place)}
+          >
+            <Icon name={icons.sticky_note}/>"Notes"
+          </button>
+        }
+        <button class="ghost small icon" aria-label="Close the rule" on.click={desk.close()}>
           <Icon name={icons.x}/>
         </button>
       </header>
       <Choices stop={stop}/>
     </section>
+  } else if desk.open_place is some(place) {
+    <NoteEditor place={place}/>
   } else if not desk.is_solved {
     <p class="prompt">
       "Each ministry reads a letter's seal, replaces it, and sends the letter next door. "
-      "Pick a blank in the book, or a whole stop on a slip, and write where that letter goes next."
+      "Pick a blank in the book, or a whole stop on a slip, and write where that letter goes next. "
+      "Pick any other stop to take notes on it."
     </p>
   }
 }

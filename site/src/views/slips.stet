@@ -1,5 +1,6 @@
 import icons { Icon }
 import ../rules/deduction { Finding }
+import ../rules/note { Place }
 import ../rules/pencil { Workings }
 import ../rules/slip { Slip }
 import ../state/desk
@@ -57,7 +58,7 @@ view SlipCard(number: Int, slip: Slip, workings: Workings) {
         <span class="wide-only">"Test"</span>
       </button>
     </header>
-    <Route slip={slip} workings={workings} hinted={@lead?.finding}/>
+    <Route index={number - 1} slip={slip} workings={workings} hinted={@lead?.finding}/>
     if workings.verdict is :contradicted(clash, lap) {
       <p class="clash">{describe_clash(clash, lap, slip)}</p>
     }
@@ -65,7 +66,7 @@ view SlipCard(number: Int, slip: Slip, workings: Workings) {
   </article>
 }
 
-view Route(slip: Slip, workings: Workings, hinted: Finding?) {
+view Route(index: Int, slip: Slip, workings: Workings, hinted: Finding?) {
   <div class="route">
     for position, recorded in slip.marks key position {
       known = workings.marks.get(position) else continue
@@ -73,7 +74,12 @@ view Route(slip: Slip, workings: Workings, hinted: Finding?) {
         class="stop"
         class.hinted={hinted?.position == position or hinted?.next_position == position}
       >
-        <Postmark number={position + 1} recorded={recorded} known={known}/>
+        <Postmark
+          number={position + 1}
+          recorded={recorded}
+          known={known}
+          place={Place { slip: index, position }}
+        />
       </div>
     }
     if slip.fate is :circling(back_to) {

@@ -125,7 +125,8 @@ test "a dispute that comes of the rule that closes a loop names that rule" {
 
 test "a whole stop opens its rule, and lights up wherever else it appears" {
   tab = open_tab("/")
-  expect tab.is_disabled(css("#slip-1 .stop:nth-child(2) .postmark"))
+  tab.click(css("#slip-1 .stop:nth-child(2) .postmark"))
+  expect tab.texts(css(".editor h3")) == ["Slip 1, stop 2"]
   tab.click("Stop 1: Anchors under red")
   expect tab.is_visible("When Anchors gets a red seal…")
   expect tab.count(css(".postmark.selected")) == 2 and tab.count(css("#slip-5 .selected")) == 1

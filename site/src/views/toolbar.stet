@@ -39,7 +39,7 @@ pub view Toolbar() {
       class="icon"
       aria-label="Start over"
       data-tip="Start over"
-      disabled={desk.file.entries.is_empty()}
+      disabled={desk.file.entries.is_empty() and not desk.has_notes}
       on.click={start_over()}
     >
       <Icon name={icons.shredder}/>
@@ -59,7 +59,7 @@ action start_over() {
   skip if running
 
   is_sure = await dialog.confirm(
-    "Shred your rules for this case?",
+    "Shred your {if desk.has_notes { "rules and notes" } else { "rules" }} for this case?",
     accept: "Shred them",
     is_destructive: true,
   )
