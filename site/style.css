@@ -109,6 +109,7 @@ dialog {
 /* The open rule and the open stop take turns in one place. */
 .editor {
   display: grid;
+  grid-template-columns: minmax(0, 1fr);
   gap: 0.4rem;
   padding: 0.45rem 0.7rem 0.7rem;
   border-top: 4px solid var(--highlighter);

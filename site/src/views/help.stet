@@ -2,6 +2,7 @@ import icons { Icon }
 import widgets/dialog
 import widgets/shortcuts { KeyCaps }
 import ../rules/mark { Mark }
+import ./layers { Layers }
 import ./postmark { PostmarkFace }
 
 const example = [
@@ -33,7 +34,7 @@ view Example() {
   <figure>
     <div class="stops" aria-hidden="true">
       for position, mark in example key position {
-        <PostmarkFace number={position + 1} recorded={mark} known={mark}/>
+        <PostmarkFace number={position + 1} layers={Layers.of(mark)}/>
       }
     </div>
     <figcaption>

@@ -1,44 +1,66 @@
-import ../rules/mark { Mark }
 import ../rules/note { Place }
 import ../state/desk
+import ./layers { Layers }
 import ./wax { Wax }
 import ./words { describe_stop }
 
-// One stop on a journey. `recorded` is what the Post Office wrote, and `known` adds the pencil. A
-// stop that's known in full opens its rule, and any other opens its notes. A test letter's stops
-// have no `place`.
-pub view Postmark(number: Int, recorded: Mark, known: Mark, place: Place? = none) {
+// Any more would be too small to read, so they're counted.
+const max_initials = 4
+
+// One stop on a journey. A whole stop opens its rule, and any other opens its notes. A test
+// letter's stops have no `place`.
+pub view Postmark(number: Int, layers: Layers, place: Place? = none) {
+  live whole = layers.supposed.stop()
   live is_open = place is not none and place == desk.open_place
 
   <button
     id={place.map(it => desk.id_of(it))}
     class="postmark plain"
-    class.selected={known.stop() is not none and known.stop() == desk.selected}
+    class.selected={@whole is not none and @whole == desk.selected}
     aria-current={if @is_open { "true" }}
-    aria-label={describe_stop(number, recorded, known)}
+    aria-label={describe_stop(number, layers)}
     tabindex="-1"
     on.click={
-      if known.stop() is some(stop) {
+      if @whole is some(stop) {
         desk.select(stop, from: place)
       } else if place is some(here) {
         desk.go_to(here)
       }
     }
   >
-    <PostmarkFace number={number} recorded={recorded} known={known}/>
+    <PostmarkFace number={number} layers={layers}/>
   </button>
 }
 
-pub view PostmarkFace(number: Int, recorded: Mark, known: Mark) {
-  <span class="face" class.lost={recorded.is_blank()}>
+pub view PostmarkFace(number: Int, layers: Layers) {
+  (office, seal, maybes) = (layers.office_source(), layers.seal_source(), layers.maybes())
+
+  <span class="face" class.lost={layers.recorded.is_blank()}>
     <span class="position">"{number}"</span>
-    <span
-      class="initial"
-      class.penciled={recorded.office is none}
-      class.unknown={known.office is none}
-    >
-      {known.office?.initial else "?"}
-    </span>
-    <Wax seal={known.seal} is_inferred={recorded.seal is none}/>
+    if maybes.offices.size > max_initials {
+      <span class="maybe-offices count">"1 of {maybes.offices.size}"</span>
+    } else if not maybes.offices.is_empty() {
+      <span class="maybe-offices">
+        for choice in maybes.offices { <span>{choice.initial}</span> }
+      </span>
+    } else {
+      <span
+        class="initial"
+        class.penciled={office is :pencil | :unknown}
+        class.supposed={office is :supposition}
+        class.unknown={office is :unknown}
+      >
+        {layers.supposed.office?.initial else "?"}
+      </span>
+    }
+    if not maybes.seals.is_empty() {
+      <span class="maybe-seals">
+        for choice in maybes.seals { <Wax seal={choice}/> }
+      </span>
+    } else {
+      <span class="sealing" class.supposed={seal is :supposition}>
+        <Wax seal={layers.supposed.seal} is_inferred={seal is :pencil}/>
+      </span>
+    }
   </span>
 }

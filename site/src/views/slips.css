@@ -44,7 +44,8 @@
 .serial { color: var(--refused) }
 .approved { color: var(--approved) }
 .refused { color: var(--refused) }
-.clash { margin: 0.4rem 0 0; color: var(--refused); font-style: italic; line-height: 1.25 }
+.clash, .misfit { margin: 0.4rem 0 0; color: var(--refused); font-style: italic; line-height: 1.25 }
+.misfit { color: var(--supposed) }
 
 .route {
   --hop: clamp(0.45rem, 2.4vw, 0.75rem);

@@ -3,9 +3,11 @@ import ../rules/deduction { Finding }
 import ../rules/note { Place }
 import ../rules/pencil { Workings }
 import ../rules/slip { Slip }
+import ../rules/supposing { Supposition }
 import ../state/desk
 import ../state/hints
 import ../state/post
+import ./layers { Layers }
 import ./memo { LeadMemo }
 import ./postmark { Postmark }
 import ./words { describe_clash }
@@ -22,13 +24,14 @@ pub view Slips() {
     <div class="pile" key={desk.docket.code()}>
       for index, slip in desk.puzzle.slips key index {
         workings = desk.workings.get(index) else continue
-        <SlipCard number={index + 1} slip={slip} workings={workings}/>
+        supposition = desk.suppositions.get(index) else continue
+        <SlipCard number={index + 1} slip={slip} workings={workings} supposition={supposition}/>
       }
     </div>
   </section>
 }
 
-view SlipCard(number: Int, slip: Slip, workings: Workings) {
+view SlipCard(number: Int, slip: Slip, workings: Workings, supposition: Supposition) {
   live lead = hints.lead_on(number - 1)
 
   <article id="slip-{number}" class="slip" class.complaint={slip.fate is :circling(_)}>
@@ -58,27 +61,37 @@ view SlipCard(number: Int, slip: Slip, workings: Workings) {
         <span class="wide-only">"Test"</span>
       </button>
     </header>
-    <Route index={number - 1} slip={slip} workings={workings} hinted={@lead?.finding}/>
+    <Route
+      index={number - 1}
+      slip={slip}
+      workings={workings}
+      supposition={supposition}
+      hinted={@lead?.finding}
+    />
     if workings.verdict is :contradicted(clash, lap) {
       <p class="clash">{describe_clash(clash, lap, slip)}</p>
+    }
+    if supposition.misfit is some(position) {
+      <p class="misfit" role="status">"Your notes don't fit at stop {position + 1}."</p>
     }
     if @lead is some(lead) { <LeadMemo lead={lead} known={workings.marks}/> }
   </article>
 }
 
-view Route(index: Int, slip: Slip, workings: Workings, hinted: Finding?) {
+view Route(index: Int, slip: Slip, workings: Workings, supposition: Supposition, hinted: Finding?) {
   <div class="route">
     for position, recorded in slip.marks key position {
-      known = workings.marks.get(position) else continue
+      penciled = workings.marks.get(position) else continue
+      supposed = supposition.marks.get(position) else continue
+      place = Place { slip: index, position }
       <div
         class="stop"
         class.hinted={hinted?.position == position or hinted?.next_position == position}
       >
         <Postmark
           number={position + 1}
-          recorded={recorded}
-          known={known}
-          place={Place { slip: index, position }}
+          layers={Layers { recorded, penciled, supposed, note: desk.note_on(place) }}
+          place={place}
         />
       </div>
     }

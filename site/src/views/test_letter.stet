@@ -4,6 +4,7 @@ import ../rules/mark { Mark }
 import ../rules/town { Office, Seal, Stop }
 import ../state/desk
 import ../state/post
+import ./layers { Layers }
 import ./postmark { Postmark }
 import ./words { describe_fate }
 
@@ -58,7 +59,7 @@ view OfficeField(label: Str, edit office: Office) {
 view Tracking(letter: Letter) {
   <div id="trail">
     for position, stop in post.trail key position {
-      <Postmark number={position + 1} recorded={Mark.of(stop)} known={Mark.of(stop)}/>
+      <Postmark number={position + 1} layers={Layers.of(Mark.of(stop))}/>
     }
   </div>
   <div class="report">

@@ -4,27 +4,33 @@ import ../rules/mark { Mark }
 import ../rules/pencil { Clash, Lap }
 import ../rules/slip { Slip }
 import ../rules/town { Office, Stop }
+import ./layers { Layers }
 
 pub fn describe_mark(mark: Mark) -> Text {
   if mark.is_blank() { return "missing" }
   "{mark.office?.title else "somewhere"} under {mark.seal?.name else "some seal"}"
 }
 
-// A half is in pencil if it's known, though the Post Office didn't record it.
-pub fn describe_stop(number: Int, recorded: Mark, known: Mark) -> Text {
-  pencil = pencil_note(
-    recorded.office is none and known.office is not none,
-    recorded.seal is none and known.seal is not none,
-  )
-
-  "Stop {number}: {describe_mark(known)}{pencil}"
+pub fn describe_stop(number: Int, layers: Layers) -> Text {
+  (office, seal, maybes) = (layers.office_source(), layers.seal_source(), layers.maybes())
+  "Stop {number}: {describe_mark(layers.supposed)}"
+    + name_halves(office is :pencil, seal is :pencil, "in pencil")
+    + name_halves(office is :supposition, seal is :supposition, "supposed")
+    + list_choices(maybes.offices.map(choice => choice.title))
+    + list_choices(maybes.seals.map(choice => choice.name))
 }
 
-table pencil_note(is_office_penciled: Bool, is_seal_penciled: Bool) -> Str {
-  true  | true  => ", ministry and seal in pencil"
-  true  | false => ", ministry in pencil"
-  false | true  => ", seal in pencil"
-  false | false => ""
+fn name_halves(has_office: Bool, has_seal: Bool, how: Str) -> Text {
+  match (has_office, has_seal) {
+    (true, true) => ", ministry and seal {how}"
+    (true, false) => ", ministry {how}"
+    (false, true) => ", seal {how}"
+    (false, false) => ""
+  }
+}
+
+fn list_choices(names: [Str]) -> Text {
+  if names.is_empty() { "" } else { ", maybe {names.join(" or ")}" }
 }
 
 pub fn describe_clash(clash: Clash, lap: Lap, slip: Slip) -> Text {
