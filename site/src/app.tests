@@ -1,5 +1,5 @@
-import test_tabs { css, open_tab, wait }
-import ./playing { cell, write_rules }
+import test_tabs { BoundingBox, BrowserTab, css, open_tab, wait }
+import ./playing { cell, postmark, stops_on_slip, take_notes, write_rules }
 
 with test_tabs
 
@@ -54,6 +54,70 @@ test "nothing that the keyboard reaches is behind the pinned slips, however tall
   }
 
   expect tab.is_focused(cell("Ar"))
+}
+
+fn is_within(inner: BoundingBox, outer: BoundingBox) -> Bool {
+  inner.x >= outer.x
+    and inner.y >= outer.y
+    and inner.x + inner.width <= outer.x + outer.width
+    and inner.y + inner.height <= outer.y + outer.height
+}
+
+fn expect_in_view_together(tab: BrowserTab, stop: Str, width: Int, height: Int) {
+  screen = BoundingBox { x: 0.0, y: 0.0, width: F64(width), height: F64(height) }
+  expect is_within(tab.bounding_box(postmark(stop)), screen)
+  expect not tab.bounding_box(postmark(stop)).overlaps(tab.bounding_box(css(".editor")))
+  choices = tab.bounding_boxes(css(".shortlists button"))
+  expect choices.size == 13 and choices.all(choice => is_within(choice, screen))
+}
+
+test "a stop and its choices are in view together, by pointer or by keyboard, and its notes fit it" {
+  set_time_limit(2m)
+  (width, height) = each((390, 760), (320, 480), (820, 1100), (1280, 600))
+  is_by_keyboard = each(false, true)
+  tab = open_tab("/?case=secretary-7")
+  tab.resize(width, height)
+  if is_by_keyboard {
+    for _ in 0..10 {
+      if not tab.is_focused(postmark("1.2")) { tab.press("tab") }
+    }
+
+    for _ in 0..7 { tab.press("down") }
+    for _ in 0..6 { tab.press("right") }
+  } else {
+    tab.click(postmark("8.8"))
+  }
+
+  wait(1s)
+  for (key, name) in [
+    ("b", "Bells"),
+    ("d", "Delays"),
+    ("f", "Fog"),
+    ("h", "Hats"),
+    ("1", "red"),
+    ("3", "gold"),
+    ("4", "green"),
+  ] {
+    if is_by_keyboard { tab.press(key) } else { tab.click("Shortlist {name}") }
+    expect_in_view_together(tab, "8.8", width, height)
+  }
+
+  if is_by_keyboard { tab.press("escape") } else { tab.click("Close the stop") }
+  expect stops_on_slip(tab, 8)[7]
+    == "Stop 8: missing, maybe Bells or Delays or Fog or Hats, maybe red or gold or green"
+  expect tab.texts(css(".maybe-offices > *")) == ["B", "D", "F", "H"]
+  expect tab.count(css(".maybe-seals :is(.wax-red, .wax-gold, .wax-green)")) == 3
+  shown = tab.bounding_boxes(css(".maybe-offices > *, .maybe-seals > *"))
+  stop = tab.bounding_box(css("#slip-8 .stop:nth-child(8)"))
+  expect shown.size == 7 and shown.all(box => is_within(box, stop) and box.height >= 9.0)
+}
+
+test "the open rule fits a phone with its button for notes" {
+  tab = open_tab("/?case=secretary-7")
+  tab.resize(360, 740)
+  take_notes(tab, "8.4=Eg")
+  tab.click(postmark("8.4"))
+  expect tab.is_visible("Notes on stop 4") and not tab.overflows_horizontally(css(".editor"))
 }
 
 test "no run of random clicks breaks the page" {

@@ -85,9 +85,17 @@ pub fn select(stop: Stop, from: Place? = none) { @opened = :rule(stop, from) }
 
 pub fn open_notes(place: Place) { @opened = :notes(place) }
 
-// Opens the stop's notes, and brings it into view with the focus.
+// Opens the stop's notes, gives it the focus, and brings both it and its choices into view.
 pub fn go_to(place: Place) {
   open_notes(place)
+  Window.focus(id_of(place))
+  Window.scroll_into_view("open-stop")
+  Window.scroll_into_view(id_of(place))
+}
+
+// Closes the stop, and hands the focus back to it from its choices.
+pub fn leave(place: Place) {
+  close()
   Window.focus(id_of(place))
 }
 

@@ -1,12 +1,13 @@
-// The keyboard, which works the rule book from anywhere on the page.
-import extra/data_table/cells { Cell }
+// The keyboard, which works the open rule or stop from anywhere on the page.
+import extra/data_table/cells { Cell, Move }
 import widgets/shortcuts { Command, Listener }
 import widgets/toasts
+import ../rules/note { Place }
 import ../rules/town { Office, Seal, Stop }
 import ./desk
 import ./hints
 
-type Action = send_to(Office) | reseal(Seal) | erase | close | undo | redo | hint
+type Action = office(Office) | seal(Seal) | erase | close | undo | redo | hint
 
 const office_keys: List<shortcuts.Keys> = ["a", "b", "c", "d", "e", "f", "g", "h", "i"]
 const seal_keys: List<shortcuts.Keys> = ["1", "2", "3", "4"]
@@ -17,35 +18,57 @@ live general: List<Command<Action>> = [
   Command { id: Action.hint, label: "Hint", keys: "?" },
 ]
 
-live for_open_rule: List<Command<Action>> = [
+live for_writing: List<Command<Action>> = [
   Command { id: Action.erase, label: "Erase", keys: "backspace" },
   Command { id: Action.erase, label: "Erase", keys: "delete" },
   Command { id: Action.close, label: "Close", keys: "escape" },
 ]
   + Office.all.map(office => Command {
-    id: Action.send_to(office),
+    id: Action.office(office),
     label: office.title,
     keys: office_keys[Int(office)],
   })
   + desk.book.seals()
-    .map(seal => Command { id: Action.reseal(seal), label: seal.title, keys: seal_keys[Int(seal)] })
+    .map(seal => Command { id: Action.seal(seal), label: seal.title, keys: seal_keys[Int(seal)] })
 
 var listener = Listener()
 
 pub fn press(event: KeyEvent) {
-  commands = if desk.selected is none { @general } else { @general + @for_open_rule }
-  if @listener.press(event, commands) is some(action) { run(action) } else { move(event) }
+  is_writing = desk.selected is not none or desk.open_place is not none
+  commands = if is_writing { @general + @for_writing } else { @general }
+  if @listener.press(event, commands) is some(action) { return run(action) }
+  direction = arrow(event) else return
+  if desk.open_place is some(place) {
+    event.prevent_default()
+    move_on_slips(place, direction)
+  } else if desk.selected is some(stop) {
+    event.prevent_default()
+    move_in_book(stop, direction)
+  }
+}
+
+// The arrows go on from the stop that has the focus, unless it has just opened its rule.
+pub fn press_at(place: Place, event: KeyEvent) {
+  if desk.selected_from == place { return }
+  direction = arrow(event) else return
+  event.prevent_default()
+  event.stop_propagation()
+  move_on_slips(place, direction)
 }
 
 fn run(action: Action) {
-  match action {
-    :send_to(office) => send_to(office)
-    :reseal(seal) => desk.write_seal(seal)
-    :erase => desk.erase()
-    :close => desk.close()
-    :undo => desk.undo()
-    :redo => desk.redo()
-    :hint => hints.ask()
+  match (action, desk.open_place) {
+    (:office(office), some(place)) => desk.choose(place, :office(office))
+    (:office(office), none) => send_to(office)
+    (:seal(seal), some(place)) => desk.choose(place, :seal(seal))
+    (:seal(seal), none) => desk.write_seal(seal)
+    (:erase, some(place)) => desk.clear_stop(place)
+    (:erase, none) => desk.erase()
+    (:close, some(place)) => desk.leave(place)
+    (:close, none) => desk.close()
+    (:undo, _) => desk.undo()
+    (:redo, _) => desk.redo()
+    (:hint, _) => hints.ask()
   }
 }
 
@@ -58,14 +81,26 @@ fn send_to(office: Office) {
   }
 }
 
-fn move(event: KeyEvent) {
-  if event.in_text_field or event.alt or event.meta or not event.key.starts_with("Arrow") { return }
-  stop = desk.selected else return
-  direction = cells.move_for(event.key, event.ctrl, false) else return
+fn arrow(event: KeyEvent) -> Move? {
+  if event.in_text_field or event.alt or event.meta or not event.key.starts_with("Arrow") {
+    return none
+  }
+
+  cells.move_for(event.key, event.ctrl, false)
+}
+
+fn move_in_book(stop: Stop, direction: Move) {
   last = Cell { line: Office.all.size - 1, column: desk.book.seal_count - 1 }
   cell = Cell { line: Int(stop.office), column: Int(stop.seal) }.after(direction, last, 1)
   target = Stop { office: Office.all[cell.line], seal: Seal.all[cell.column] }
-  event.prevent_default()
   desk.select(target)
   Window.focus("rule-{target.office.name}-{target.seal.name}")
+}
+
+// Going to a shorter slip can land on its last stop.
+fn move_on_slips(place: Place, direction: Move) {
+  slips = desk.puzzle.slips
+  last = Cell { line: slips.size - 1, column: slips[place.slip].marks.size - 1 }
+  cell = Cell { line: place.slip, column: place.position }.after(direction, last, 1)
+  desk.go_to(Place { slip: cell.line, position: min(cell.column, slips[cell.line].marks.size - 1) })
 }

@@ -1,5 +1,5 @@
 import test_tabs { css, open_tab }
-import ../playing { cell, rule_in_book }
+import ../playing { cell, postmark, rule_in_book, stops_on_slip, take_notes, write_rules }
 
 with test_tabs
 
@@ -94,4 +94,75 @@ test "a question mark asks for a hint" {
   tab = open_tab("/")
   tab.press("?")
   expect tab.count(css("#memo")) == 1
+}
+
+test "at a stop, initials and numbers choose, Backspace clears and Escape closes" {
+  tab = open_tab("/")
+  tab.click(postmark("1.5"))
+  for key in ["e", "i", "a", "i", "2", "3", "1"] { tab.press(key) }
+  noted = "Stop 5: missing, maybe Anchors or Etiquette, maybe red or blue"
+  expect stops_on_slip(tab, 1)[4] == noted
+  tab.press("backspace")
+  expect stops_on_slip(tab, 1)[4] == "Stop 5: missing"
+  tab.press("Control+z")
+  tab.focus("Shortlist Ink")
+  for key in ["escape", "b", "backspace"] { tab.press(key) }
+  expect stops_on_slip(tab, 1)[4] == noted
+  expect tab.count(css(".editor")) == 0 and tab.is_focused(postmark("1.5"))
+  expect tab.texts(css("#written")) == ["0 of 14 rules written"]
+}
+
+test "keys take no note on a recorded half" {
+  tab = open_tab("/")
+  tab.click(postmark("1.2"))
+  for key in ["1", "backspace", "left", "b", "2"] { tab.press(key) }
+  expect tab.is_visible("The Post Office recorded all of this stop, so it needs no notes.")
+  expect tab.is_disabled("Undo") and tab.is_disabled("Start over")
+}
+
+test "keys don't change the notes that an Explained slip hides" {
+  tab = open_tab("/")
+  take_notes(tab, "2.2=b")
+  write_rules(tab, "Gb>Dr Dr>Eb Eb>Fr")
+  tab.click(postmark("1.2"))
+  for key in ["down", "1", "backspace"] { tab.press(key) }
+  expect tab.is_visible("Your book explains this slip, so it needs no notes.")
+  expect tab.is_disabled("Clear stop") and tab.is_disabled("Clear slip")
+  tab.press("Control+z")
+  expect tab.texts(css("#open-stop [aria-pressed=true]")) == ["Blue"]
+}
+
+test "the arrows open each stop along and between the slips, and stop at the edges" {
+  tab = open_tab("/")
+  tab.click(postmark("1.5"))
+  for (key, slip, stop) in [
+    ("up", 1, 5),
+    ("right", 1, 6),
+    ("right", 1, 6),
+    ("down", 2, 5),
+    ("down", 3, 5),
+    ("Control+left", 3, 1),
+    ("left", 3, 1),
+    ("Control+down", 5, 1),
+    ("down", 5, 1),
+    ("up", 4, 1),
+  ] {
+    tab.press(key)
+    expect tab.texts(css(".editor h3")) == ["Slip {slip}, stop {stop}"]
+    expect tab.is_focused(postmark("{slip}.{stop}"))
+  }
+
+  tab.focus("Close the stop")
+  tab.press("right")
+  expect tab.is_focused(postmark("4.2"))
+}
+
+test "the arrows go through the book from a stop that has opened its rule, but not from another" {
+  tab = open_tab("/")
+  tab.click(postmark("1.1"))
+  tab.press("right")
+  expect tab.is_focused(cell("Ab"))
+  tab.focus(postmark("1.2"))
+  tab.press("right")
+  expect tab.texts(css(".editor h3")) == ["Slip 1, stop 3"]
 }

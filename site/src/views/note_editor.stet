@@ -27,10 +27,7 @@ pub view NoteEditor(place: Place) {
       <button
         class="ghost small icon"
         aria-label="Close the stop"
-        on.click={
-          Window.focus(desk.id_of(place))
-          desk.close()
-        }
+        on.click={desk.leave(place)}
       >
         <Icon name={icons.x}/>
       </button>

@@ -1,5 +1,6 @@
 import ../rules/note { Place }
 import ../state/desk
+import ../state/keys
 import ./layers { Layers }
 import ./wax { Wax }
 import ./words { describe_stop }
@@ -9,7 +10,7 @@ const max_initials = 4
 
 // One stop on a journey. A whole stop opens its rule, and any other opens its notes. A test
 // letter's stops have no `place`.
-pub view Postmark(number: Int, layers: Layers, place: Place? = none) {
+pub view Postmark(number: Int, layers: Layers, place: Place? = none, is_tab_stop: Bool = false) {
   live whole = layers.supposed.stop()
   live is_open = place is not none and place == desk.open_place
 
@@ -19,7 +20,8 @@ pub view Postmark(number: Int, layers: Layers, place: Place? = none) {
     class.selected={@whole is not none and @whole == desk.selected}
     aria-current={if @is_open { "true" }}
     aria-label={describe_stop(number, layers)}
-    tabindex="-1"
+    tabindex={if is_tab_stop { 0 } else { -1 }}
+    on.keydown={if place is some(here) { keys.press_at(here, event) }}
     on.click={
       if @whole is some(stop) {
         desk.select(stop, from: place)

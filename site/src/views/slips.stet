@@ -79,6 +79,13 @@ view SlipCard(number: Int, slip: Slip, workings: Workings, supposition: Supposit
 }
 
 view Route(index: Int, slip: Slip, workings: Workings, supposition: Supposition, hinted: Finding?) {
+  // Tab stops once on each slip, at its open stop or else its first gap. The arrows reach the rest.
+  live tab_stop = if desk.open_place is some(open) and open.slip == index {
+    open.position
+  } else {
+    slip.marks.find_where(mark => mark.stop() is none) else 0
+  }
+
   <div class="route">
     for position, recorded in slip.marks key position {
       penciled = workings.marks.get(position) else continue
@@ -92,6 +99,7 @@ view Route(index: Int, slip: Slip, workings: Workings, supposition: Supposition,
           number={position + 1}
           layers={Layers { recorded, penciled, supposed, note: desk.note_on(place) }}
           place={place}
+          is_tab_stop={position == @tab_stop}
         />
       </div>
     }
