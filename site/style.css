@@ -38,10 +38,10 @@ html { background: var(--desk) }
   html { scroll-padding-bottom: 11rem }
 }
 
-/* It also has to clear the slips, which are pinned to the top, and grow with a memo or a dispute. */
+/* It also has to clear the slips, which are pinned to the top, and grow with notes, a memo or a dispute. */
 @media (width < 760px) and (height >= 700px) {
   #map { scroll-margin-top: 11rem }
-  .slips ~ * :is(a, button, select, [tabindex]) { scroll-margin-top: 18rem }
+  .slips ~ * :is(a, button, select, [tabindex]) { scroll-margin-top: 19rem }
 }
 
 body {

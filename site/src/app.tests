@@ -39,10 +39,15 @@ test "nothing that the keyboard reaches is behind the pinned slips, however tall
   (width, height) = each((320, 700), (750, 700))
   tab = open_tab("/?case=junior-133")
   tab.resize(width, height)
-  match each(0..3) {
+  match each(0..4) {
     0 => {}
     1 => tab.press("?")
-    else => write_rules(tab, "Er>Fr")
+    2 => write_rules(tab, "Er>Fr")
+    else => {
+      take_notes(tab, "4.2=BCDErb 4.4=I")
+      tab.press("?")
+      expect tab.count(css("#slip-4 :is(.misfit, #memo)")) == 2
+    }
   }
 
   // Back through the test letter's form, the map and the open rule, and then up the book.

@@ -1,6 +1,7 @@
 import ./book { Book }
 import ./deduction { Finding, findings, is_forced }
 import ./mark { Mark }
+import ./note { Jotting, Place, is_wrong }
 import ./pencil { work_through }
 import ./puzzle { Puzzle }
 import ./slip { Slip }
@@ -9,11 +10,11 @@ import ./town { Stop }
 // A lead is plain if it can be read straight off the slip, pencil marks and all.
 pub data Lead { slip: Size, finding: Finding, is_plain: Bool }
 
-pub type Hint = mistake(Stop) | lead(Lead)
+pub type Hint = mistake(Stop) | wrong_note(Place) | lead(Lead)
 
-// Points out a wrong rule if there is one, since nothing sound can be built on it. Otherwise it
-// gives the easiest next deduction.
-pub fn next_hint(puzzle: Puzzle, book: Book) -> Hint? {
+// Points out a wrong rule if there is one, since nothing sound can be built on it, and then a wrong
+// note. Otherwise it gives the easiest next deduction.
+pub fn next_hint(puzzle: Puzzle, book: Book, notes: [Jotting]) -> Hint? {
   claim if result is some(:mistake(stop)) {
     not puzzle.solution.rule(stop).extends(book.rule(stop))
   }
@@ -27,13 +28,51 @@ pub fn next_hint(puzzle: Puzzle, book: Book) -> Hint? {
     match result {
       some(:mistake(stop)) => puzzle.printed.rule(stop).is_blank()
       some(:lead(lead)) => puzzle.printed.rule(lead.finding.stop).is_blank()
-      none => puzzle.solution.extends(book)
+      some(:wrong_note(_)) | none => puzzle.solution.extends(book)
     }
+  }
+
+  // The note that's named is the first that's wrong, and none is passed over for a lead.
+  claim match result {
+    some(:mistake(_)) => true
+    some(:wrong_note(named)) => is_astray(named, puzzle, book, notes) and every place: Place {
+      if comes_before(place, named) { not is_astray(place, puzzle, book, notes) }
+    }
+    some(:lead(_)) | none => every place: Place { not is_astray(place, puzzle, book, notes) }
   }
 
   wrong = book.stops().first_where(stop => not puzzle.solution.rule(stop).extends(book.rule(stop)))
   if wrong is some(stop) { return :mistake(stop) }
+  if first_wrong_note(puzzle, book, notes) is some(place) { return :wrong_note(place) }
   :lead(try leads(puzzle, book).min_by(lead => (not lead.is_plain, effort(lead, puzzle, book))))
+}
+
+// The note is wrong, and its slip isn't Explained.
+spec fn is_astray(place: Place, puzzle: Puzzle, book: Book, notes: [Jotting]) -> Bool {
+  slip = puzzle.slips.get(place.slip) else return false
+  is_wrong(puzzle, notes, place) and not slip.is_explained_by(book)
+}
+
+spec fn comes_before(first: Place, second: Place) -> Bool {
+  first.slip < second.slip or (first.slip == second.slip and first.position < second.position)
+}
+
+fn first_wrong_note(puzzle: Puzzle, book: Book, notes: [Jotting]) -> Place? {
+  for index, slip in puzzle.slips {
+    if slip.is_explained_by(book) { continue }
+    for position in 0..slip.marks.size {
+      place = Place { slip: index, position }
+      if is_wrong(puzzle, notes, place) { return place }
+    }
+  }
+
+  none
+}
+
+// Any hint that isn't about notes is the one that would be given without them.
+pub proof fn notes_leave_other_hints_alone(puzzle: Puzzle, book: Book, notes: [Jotting]) {
+  spec hint = next_hint(puzzle, book, notes)
+  claim hint is some(:wrong_note(_)) or hint == next_hint(puzzle, book, [])
 }
 
 // All that a memo says. The step is on the slip that's named, at the stops that are named. That

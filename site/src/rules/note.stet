@@ -1,7 +1,8 @@
 // The player's notes on the slips.
+import ./journey { send }
 import ./mark { Mark }
 import ./puzzle { Puzzle }
-import ./town { Office, Seal, Stop }
+import ./town { Office, Seal }
 
 // A shortlist for each half of a stop. An empty one says nothing.
 pub data Note { offices: List<Office> = [], seals: List<Seal> = [] }
@@ -97,6 +98,13 @@ pub fn lay_out(puzzle: Puzzle, jottings: [Jotting]) -> List<List<Note>> {
       position => note_at(puzzle, jottings, Place { slip, position }),
     ),
   )
+}
+
+// A note is wrong if it leaves out what really happened at its stop.
+pub fn is_wrong(puzzle: Puzzle, jottings: [Jotting], place: Place) -> Bool {
+  slip = puzzle.slips.get(place.slip) else return false
+  real = send(puzzle.solution, slip.letter).stops.get(place.position) else return false
+  not note_at(puzzle, jottings, place).fits(Mark.of(real))
 }
 
 // The jottings with one stop's note replaced. A blank note needs no jotting.

@@ -1,6 +1,7 @@
 // A hint first says where to look, and gives the answer only if it's asked for again.
 import ../rules/hint { Hint, Lead, next_hint }
 import ../rules/mark { Mark }
+import ../rules/note { Place, is_wrong }
 import ./desk
 
 pub var hint: Hint? = none
@@ -10,15 +11,20 @@ pub fn lead_on(slip: Int) -> Lead? {
   if @hint is some(:lead(lead)) and lead.slip == slip { lead } else { none }
 }
 
+pub fn wrong_note_on(slip: Int) -> Place? {
+  if @hint is some(:wrong_note(place)) and place.slip == slip { place } else { none }
+}
+
 pub fn ask() {
   if @hint is none {
-    @hint = next_hint(desk.puzzle, desk.book) else return
+    @hint = next_hint(desk.puzzle, desk.book, desk.file.notes) else return
     desk.count_hint()
   } else {
     @is_spelled_out = true
   }
 
   if @hint is some(:mistake(stop)) { desk.select(stop) }
+  if @hint is some(:wrong_note(place)) { desk.open_notes(place) }
   if @hint is some(:lead(lead)) and @is_spelled_out { desk.select(lead.finding.stop) }
   Window.scroll_into_view("memo")
 }
@@ -26,6 +32,7 @@ pub fn ask() {
 pub fn follow() {
   match @hint else return {
     :mistake(stop) => desk.write(stop, _ => Mark {})
+    :wrong_note(place) => desk.clear_stop(place)
     :lead(lead) => desk.write(lead.finding.stop, rule => rule.filled_from(lead.finding.rule))
   }
 }
@@ -38,6 +45,13 @@ pub fn dismiss() {
 // A hint is only good for the book that it was given about.
 task expire {
   restart on desk.docket, desk.book
+
+  dismiss()
+}
+
+// Taking notes only dismisses a memo that it makes untrue.
+task expire_with_note {
+  run while @hint is some(:wrong_note(place)) and not is_wrong(desk.puzzle, desk.file.notes, place)
 
   dismiss()
 }

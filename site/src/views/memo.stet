@@ -2,6 +2,7 @@
 import icons { Icon }
 import ../rules/hint { Lead }
 import ../rules/mark { Mark }
+import ../rules/note { Place }
 import ../rules/town { Stop }
 import ../state/hints
 
@@ -9,6 +10,13 @@ pub view MistakeMemo(stop: Stop) {
   <Memo>
     <p>"Your rule for {stop.text()} isn't right."</p>
     <button class="small" on.click={hints.follow()}>"Erase it"</button>
+  </Memo>
+}
+
+pub view NoteMemo(place: Place) {
+  <Memo>
+    <p>"Your notes on stop {place.position + 1} leave out what really happened."</p>
+    <button class="small" on.click={hints.follow()}>"Erase them"</button>
   </Memo>
 }
 

@@ -1,5 +1,7 @@
 import test_tabs { BrowserTab, css, open_tab }
-import ../playing { all_but_one_rule, cell, rule_in_book, stops_on_slip, write_rules }
+import ../playing {
+  all_but_one_rule, cell, chosen_at, rule_in_book, stops_on_slip, take_notes, write_rules,
+}
 import ../rules/grade { Docket, Grade }
 import ../rules/journey { send }
 import ../rules/notation { mark }
@@ -64,6 +66,40 @@ test "a hint goes when it's dismissed, or when the book changes" {
   expect tab.is_visible("Tell me")
   write_rules(tab, "Gr>H.")
   expect tab.count(css("#memo")) == 0
+}
+
+test "a wrong note is pointed out on its slip and opened, and its stop's notes can be erased" {
+  tab = open_tab("/")
+  take_notes(tab, "4.3=Ir 4.5=EF 1.5=A")
+  tab.click("Hint")
+  expect tab.texts(css("#slip-4 #memo p"))
+    == ["Your notes on stop 3 leave out what really happened."]
+  expect tab.texts(css(".editor h3")) == ["Slip 4, stop 3"]
+  tab.click("Erase them")
+  expect tab.count(css("#memo")) == 0
+  expect ["4.3", "4.5", "1.5"].map(word => chosen_at(tab, word)) == ["", "Etiquette Fog", "Anchors"]
+  tab.click("Undo")
+  expect chosen_at(tab, "4.3") == "Ink Red" and tab.count(css("#memo")) == 0
+}
+
+test "a memo about a note stays for as long as that note is wrong" {
+  tab = open_tab("/")
+  take_notes(tab, "4.3=A")
+  tab.click("Hint")
+  take_notes(tab, "1.5=B 4.3=Bb")
+  expect tab.count(css("#slip-4 #memo")) == 1
+  tab.click("Shortlist Ink")
+  expect tab.count(css("#memo")) == 0
+}
+
+test "taking notes, right or wrong, leaves any other memo as it is" {
+  tab = open_tab("/")
+  write_rules(tab, each("Ar>Db", "Br>Ab Bb>Cb Ar>Bb Gr>Hb Gb>Dr Dr>Eb Eb>Fr Hb>Ib Fb>Ib Ir>Fb"))
+  for _ in 0..2 { tab.click("Hint") }
+  memo = tab.texts(css("#memo p"))
+  take_notes(tab, "1.5=Ab 5.3=Db 4.4=r 4.5=A")
+  tab.click("Undo")
+  expect memo.size == 1 and tab.texts(css("#memo p")) == memo
 }
 
 test "a hint tells what's on the slip apart from what has to be worked out" {

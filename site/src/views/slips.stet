@@ -8,7 +8,7 @@ import ../state/desk
 import ../state/hints
 import ../state/post
 import ./layers { Layers }
-import ./memo { LeadMemo }
+import ./memo { LeadMemo, NoteMemo }
 import ./postmark { Postmark }
 import ./words { describe_clash }
 
@@ -74,6 +74,7 @@ view SlipCard(number: Int, slip: Slip, workings: Workings, supposition: Supposit
     if supposition.misfit is some(position) {
       <p class="misfit" role="status">"Your notes don't fit at stop {position + 1}."</p>
     }
+    if hints.wrong_note_on(number - 1) is some(place) { <NoteMemo place={place}/> }
     if @lead is some(lead) { <LeadMemo lead={lead} known={workings.marks}/> }
   </article>
 }
