@@ -1,6 +1,7 @@
 import json { Json }
 import ./book { Book }
 import ./entries { Entry, fill_in }
+import ./hint { next_hint }
 import ./note { Jotting, lay_out }
 import ./puzzle { Puzzle }
 
@@ -13,30 +14,44 @@ pub data CaseFile {
   // The entries as they were at the last counted hint. Older files don't say.
   hinted_at: List<Entry>? = none,
   notes: List<Jotting> = [],
+  // The notes as they were at the last counted hint.
+  hinted_notes: List<Jotting> = [],
 }
 
 pub CaseFile is Json
 
-pub fn CaseFile.count_hint(edit self, printed: Book) {
-  spec is_repeat = old @hinted_at is some(before) and are_same_rules(before, old @entries, printed)
+// Counts the hint that's due for the rules and the notes as they stand.
+pub fn CaseFile.count_hint(edit self, puzzle: Puzzle) {
+  spec hint = next_hint(puzzle, fill_in(puzzle.printed, old @entries), old @notes)
+  spec is_repeat = old @hinted_at is some(before)
+    and are_same_rules(before, old @entries, puzzle.printed)
+    and if hint is some(:wrong_note(_)) { are_same_notes(old @hinted_notes, old @notes, puzzle) }
+
   claim if old @is_closed or is_repeat {
     self == old self
   } else {
-    self == CaseFile { ..old self, hints_taken: old @hints_taken + 1, hinted_at: old @entries }
+    self == CaseFile {
+      ..old self,
+      hints_taken: old @hints_taken + 1,
+      hinted_at: old @entries,
+      hinted_notes: old @notes,
+    }
   }
 
-  // However often a hint is asked for, it costs no more until the rules change.
-  claim @is_closed or @was_hinted_at(@entries, printed)
+  // However often a hint is asked for, it costs no more until the rules or the notes change.
+  claim @is_closed or @has_paid_for(@entries, @notes, puzzle)
 
-  if @is_closed or @was_hinted_at(@entries, printed) { return }
+  if @is_closed or @has_paid_for(@entries, @notes, puzzle) { return }
   @hints_taken += 1
   @hinted_at = copy @entries
+  @hinted_notes = copy @notes
 }
 
-// No later hint counts, so the second copy of the entries can go.
+// No later hint counts, so the second copy of the entries and the notes can go.
 pub fn CaseFile.close(edit self) {
   @is_closed = true
   @hinted_at = none
+  @hinted_notes = []
 }
 
 // This file grew from `base` and couldn't be saved, and now another tab has saved `theirs`. Keeps
@@ -73,18 +88,37 @@ pub fn CaseFile.merge(edit self, base: CaseFile, theirs: CaseFile, puzzle: Puzzl
     @hints_taken = theirs.hints_taken
     @close()
   } else if not @is_closed {
-    @merge_hints(base, theirs, puzzle.printed)
+    @merge_hints(base, theirs, puzzle)
   }
 }
 
-fn CaseFile.merge_hints(edit self, base: CaseFile, theirs: CaseFile, printed: Book) {
+fn CaseFile.merge_hints(edit self, base: CaseFile, theirs: CaseFile, puzzle: Puzzle) {
   if theirs.hints_taken == base.hints_taken { return }
   own = @hints_taken - base.hints_taken
-  is_repeat = own > 0 and theirs.hinted_at is some(entries) and @was_hinted_at(entries, printed)
+  is_repeat =
+    own > 0 and @covers_last_hint(theirs, puzzle) and theirs.covers_last_hint(self, puzzle)
   @hints_taken = theirs.hints_taken + if is_repeat { own - 1 } else { own }
 
-  // Theirs is the later hint, but it's the one about the rules as they stand that can be repeated.
-  if own == 0 or not @was_hinted_at(@entries, printed) { @hinted_at = copy theirs.hinted_at }
+  // Theirs is the later hint, but it's the one about the work as it stands that can be repeated.
+  if own == 0
+      or not @was_hinted_at(@entries, puzzle.printed)
+      or (theirs.was_hinted_at(@entries, puzzle.printed)
+        and are_same_notes(theirs.hinted_notes, @notes, puzzle)) {
+    @hinted_at = copy theirs.hinted_at
+    @hinted_notes = copy theirs.hinted_notes
+  }
+}
+
+// Whether the other file's last counted hint would be free in this one.
+fn CaseFile.covers_last_hint(self, other: CaseFile, puzzle: Puzzle) -> Bool {
+  other.hinted_at is some(entries) and @has_paid_for(entries, other.hinted_notes, puzzle)
+}
+
+// Whether the hint for these rules and notes is free. Only one about notes goes by the notes.
+fn CaseFile.has_paid_for(self, entries: [Entry], notes: [Jotting], puzzle: Puzzle) -> Bool {
+  if not @was_hinted_at(entries, puzzle.printed) { return false }
+  are_same_notes(@hinted_notes, notes, puzzle)
+    or next_hint(puzzle, fill_in(puzzle.printed, entries), notes) is not some(:wrong_note(_))
 }
 
 fn CaseFile.was_hinted_at(self, entries: [Entry], printed: Book) -> Bool {

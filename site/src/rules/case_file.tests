@@ -17,7 +17,7 @@ fn played(moves: Str, take file: CaseFile = CaseFile {}) -> CaseFile {
         file.notes = with_note(file.notes, jotting.place, jotting.note)
       }
     } else {
-      file.count_hint(first_case.printed)
+      file.count_hint(first_case)
     }
   }
 
@@ -26,6 +26,24 @@ fn played(moves: Str, take file: CaseFile = CaseFile {}) -> CaseFile {
 
 // An entry that's unlawful, or that's for a printed rule, isn't one of the case's rules.
 expect played("? Ar>Ib ? Cr>Bb ?").hints_taken == 1
+
+// The notes "2.2=b" and "1.3=r" are wrong, and "1.5=A" is right. The rule "Ar>Db" is wrong.
+test "a hint about notes goes by the rules and the notes, and any other by the rules alone" {
+  (moves, total) = each(
+    ("2.2=b ? ?", 1),
+    ("2.2=b ? 1.5=A ?", 2),
+    ("2.2=b ? Ar>Bb ?", 2),
+    ("2.2=b 1.3=r ? 2.2=. 2.2=b 1.1=B ?", 1),
+    ("? 2.2=b ?", 2),
+    ("? 1.5=A ?", 1),
+    ("Ar>Db ? 2.2=b ?", 1),
+    ("2.2=b ? 2.2=. ? 2.2=b ?", 1),
+    ("2.2=b ? 2.2=. Ar>Bb ? Ar>.. 2.2=b ?", 3),
+  )
+
+  expect played(moves).hints_taken == total
+  expect played(moves, file: CaseFile { is_closed: true }).hints_taken == 0
+}
 
 test "two tabs' hints add up, and asking again about the rules that stand is still free" {
   (own, theirs, total) = each(
@@ -36,6 +54,12 @@ test "two tabs' hints add up, and asking again about the rules that stand is sti
     ("Ar>Bb ?", "Ar>Bb ?", 1),
     ("Ar>Bb ?", "Dr>Eb ?", 2),
     ("? Ar>Bb ?", "Dr>Eb Dr>..", 2),
+    ("2.2=b ?", "2.2=b ?", 1),
+    ("2.2=b ?", "1.3=r ?", 2),
+    ("2.2=b ?", "?", 2),
+    ("?", "2.2=b ?", 2),
+    ("1.5=A ?", "?", 1),
+    ("?", "1.5=A ?", 1),
   )
 
   base = played("? Hr>Er")

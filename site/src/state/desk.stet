@@ -200,5 +200,5 @@ fn clear_notes(is_cleared: fn(Place) -> Bool) {
 }
 
 pub fn count_hint() {
-  archive.change(@docket, newest => newest.count_hint(@puzzle.printed))
+  archive.change(@docket, newest => newest.count_hint(@puzzle))
 }

@@ -1,5 +1,5 @@
 import test_tabs { BrowserTab, css, open_blank_tab, open_tab }
-import ../playing { all_but_one_rule, write_rules }
+import ../playing { all_but_one_rule, take_notes, write_rules }
 
 with test_tabs
 
@@ -109,4 +109,33 @@ test "another tab's hint doesn't spoil a closing that couldn't be saved" {
   one.click("Redo")
   one.reload()
   expect one.is_visible("Solved without a single hint.")
+}
+
+test "wrong rules come before wrong notes, and each new hint about notes is counted" {
+  tab = open_tab("/")
+  take_notes(tab, "2.2=b")
+  expect tab.count(css(".misfit")) == 0
+  write_rules(tab, "Ar>Db")
+  tab.click("Hint")
+  expect tab.texts(css("#memo p")) == ["Your rule for Anchors under red isn't right."]
+  for label in ["Erase it", "Hint"] { tab.click(label) }
+
+  about_notes = "Your notes on stop 2 leave out what really happened."
+  expect tab.texts(css("#slip-2 #memo p")) == [about_notes]
+  tab.reload()
+  tab.click("Hint")
+  expect tab.texts(css("#slip-2 #memo p")) == [about_notes]
+  for label in ["Erase them", "Hint"] { tab.click(label) }
+
+  about_step = "The step from stop 5 to stop 6 shows something that your book doesn't say yet."
+  expect tab.texts(css("#memo p")) == [about_step]
+  take_notes(tab, "1.5=A")
+  expect tab.texts(css("#memo p")) == [about_step]
+  tab.click("Dismiss the hint")
+  take_notes(tab, "1.3=r")
+  tab.click("Hint")
+  expect tab.texts(css("#slip-1 #memo p"))
+    == ["Your notes on stop 3 leave out what really happened."]
+  write_rules(tab, "{all_but_one_rule} Ib>Hr")
+  expect tab.is_visible("Solved with 3 hints.")
 }
