@@ -1,9 +1,12 @@
 import random { Rng }
 import test_tabs { BrowserTab, css, open_blank_tab, open_tab, wait }
-import ../playing { all_but_one_rule, cell, rule_in_book, write_rules }
+import ../playing {
+  all_but_one_rule, cell, chosen_at, postmark, rule_in_book, take_notes, write_rules,
+}
 import ../rules/entries { Entry, with_rule }
-import ../rules/notation { mark, stop }
-import ../rules/town { Seal }
+import ../rules/notation { jottings, mark, stop }
+import ../rules/note { Jotting }
+import ../rules/town { Office, Seal }
 
 with test_tabs
 
@@ -105,6 +108,24 @@ test "every move builds on the newest saved work, even if this tab hasn't heard 
     == json.encode(archive_with(move.leaves, is_closed, if is_closed { 0 } else { move.hints }))
 }
 
+test "a change to notes builds on the newest saved work too" {
+  (label, leaves) = each(
+    ("Shortlist Ink", "1.2=B 4.3=I 1.5=EI"),
+    ("Clear stop", "1.2=B 4.3=I"),
+    ("Clear slip", "4.3=I"),
+    ("Undo", "1.5=E 1.2=B 4.3=I"),
+  )
+
+  tab = open_tab("/")
+  take_notes(tab, "1.5=A")
+  var archive = archive_with("Db")
+  archive.files.get_or_insert("junior-1", CaseFile {}).notes = jottings("1.5=E 1.2=B 4.3=I")
+  tab.store(:local, files_key, json.encode(archive), is_heard: false)
+  tab.click(label)
+  expect saved_file(tab, "junior-1")
+    == CaseFile { ..archive.files["junior-1"], notes: jottings(leaves) }
+}
+
 test "a tab catches up when it's looked at again" {
   tab = open_tab("/")
   tab.hide()
@@ -128,6 +149,21 @@ test "saved entries that break the rules are left out" {
   expect rule_in_book(tab, "Cr") == "Clocks under red: to Fog under red, printed"
   expect rule_in_book(tab, "Hr") == "Hats under red: to Ink under some seal"
   expect not tab.is_visible(damage_notice)
+}
+
+test "saved notes that aren't allowed are left out" {
+  tab = open_blank_tab()
+  file = CaseFile { notes: jottings("1.1=B 1.2=r 1.5=y 1.9=A 9.1=A -3.-3=A") }
+  tab.store(:local, files_key, json.encode(Archive {
+    files: Map.of([file], it => ("junior-1", it)),
+  }))
+
+  tab.visit("/")
+  expect tab.count(css(".supposed, .misfit")) == 0 and tab.is_disabled("Start over")
+  tab.click("Hint")
+  expect tab.is_visible("Tell me") and not tab.is_visible(damage_notice)
+  take_notes(tab, "1.5=r")
+  expect chosen_at(tab, "1.5") == "Red"
 }
 
 test "a case can still be played when nothing can be saved" {
@@ -183,13 +219,56 @@ test "another tab's rules for the same case replace those that couldn't be saved
   expect rule_in_book(one, "Dr") == "Delays under red: blank"
 }
 
+test "another tab's save replaces notes that couldn't be saved only if it changed the notes" {
+  is_note = each(false, true)
+  (one, two) = (open_tab("/"), open_tab("/"))
+  one.set_storage_full(true)
+  take_notes(one, "1.5=A")
+  one.set_storage_full(false)
+  if is_note { take_notes(two, "2.2=r") } else { write_rules(two, "Hr>Er") }
+  take_notes(one, "4.3=I")
+  one.reload()
+  expect ["1.5", "2.2", "4.3"].map(word => chosen_at(one, word))
+    == if is_note { ["", "Red", "Ink"] } else { ["Anchors", "", "Ink"] }
+  expect rule_in_book(one, "Hr")
+    == if is_note { "Hats under red: blank" } else { "Hats under red: to Etiquette under red" }
+}
+
 // A model of two tabs that work on junior-1 and junior-2, where they only choose these rules'
-// seals.
+// seals, and shortlist these ministries at slip 1, stop 5. The first ministry is right in the first
+// case, and the second in the second.
 const blanks: List<Text> = ["Ar", "Br"]
+const right_seals: [[Seal; 2]; 2] = [[:blue, :blue], [:red, :blue]]
+const suspects: [Office; 2] = [:anchors, :etiquette]
 
 type Seals = [Seal?; 2]
-type Work { seals: Seals = [none, none], hints: Int = 0, hinted_at: Seals? = none }
-type UnsavedWork { seals: Seals? = none, hints: Int = 0, hinted_at: Seals? = none }
+type Listed = [Bool; 2]
+type Asked { seals: Seals, listed: Listed }
+
+type Work {
+  seals: Seals = [none, none],
+  listed: Listed = [false, false],
+  hints: Int = 0,
+  hinted_at: Asked? = none,
+}
+
+type UnsavedWork {
+  seals: Seals? = none,
+  listed: Listed? = none,
+  hints: Int = 0,
+  hinted_at: Asked? = none,
+}
+
+fn Asked.is_about_notes(self, case: Int) -> Bool {
+  [0, 1].all(blank => @seals[blank] is none or @seals[blank] == right_seals[case][blank])
+    and @listed[1 - case]
+    and not @listed[case]
+}
+
+fn Asked.is_free_after(self, last: Asked?, case: Int) -> Bool {
+  last == self or (last?.seals == @seals and not @is_about_notes(case))
+}
+
 type TabModel { open: Int = 0, unsaved: [UnsavedWork; 2] = [UnsavedWork {}; 2] }
 
 type BrowserModel {
@@ -202,22 +281,30 @@ fn BrowserModel.seen_in(self, who: Int, case: Int) -> Work {
   own = @tabs[who].unsaved[case]
   Work {
     seals: own.seals else @saved[case].seals,
+    listed: own.listed else @saved[case].listed,
     hints: @saved[case].hints + own.hints,
     hinted_at: if own.hinted_at is none { @saved[case].hinted_at } else { own.hinted_at },
   }
 }
 
-// If there's room, a move saves all of its tab's work. Different rules replace the other tab's, and
-// a hint that both have just counted is counted once.
+// If there's room, a move saves all of its tab's work. Different rules replace the other tab's, as
+// do different notes, and a hint that both have just counted is counted once.
 fn BrowserModel.save(edit self, who: Int) {
   if @is_full { return }
   for case in 0..2 {
     work = @seen_in(who, case)
     edit other = @tabs[1 - who].unsaved[case]
     if work.seals != @saved[case].seals { other.seals = none }
+    if work.listed != @saved[case].listed { other.listed = none }
     if work.hints > @saved[case].hints {
-      if other.hinted_at == work.hinted_at { other.hints -= 1 }
-      if other.hints == 0 or other.hinted_at != (other.seals else work.seals) {
+      if (work.hinted_at, other.hinted_at) is (some(first), some(second))
+          and first.is_free_after(second, case)
+          and second.is_free_after(first, case) {
+        other.hints -= 1
+      }
+
+      standing = Asked { seals: other.seals else work.seals, listed: other.listed else work.listed }
+      if other.hinted_at?.seals != standing.seals or work.hinted_at == standing {
         other.hinted_at = none
       }
     }
@@ -230,7 +317,7 @@ fn BrowserModel.save(edit self, who: Int) {
 fn BrowserModel.play(edit self, edit rng: Rng, tabs: [BrowserTab]) {
   who = rng.below(2)
   (tab, case) = (tabs[who], @tabs[who].open)
-  match rng.below(20) {
+  match rng.below(26) {
     0..=7 => {
       (blank, seal) = (rng.below(2), Seal.all[rng.below(2)])
       tab.click(cell(blanks[blank]))
@@ -244,9 +331,10 @@ fn BrowserModel.play(edit self, edit rng: Rng, tabs: [BrowserTab]) {
       tab.click("Hint")
       tab.click("Dismiss the hint")
       work = @seen_in(who, case)
-      if work.hinted_at != work.seals {
+      asked = Asked { seals: work.seals, listed: work.listed }
+      if not asked.is_free_after(work.hinted_at, case) {
         @tabs[who].unsaved[case].hints += 1
-        @tabs[who].unsaved[case].hinted_at = work.seals
+        @tabs[who].unsaved[case].hinted_at = asked
       }
 
       @save(who)
@@ -259,6 +347,14 @@ fn BrowserModel.play(edit self, edit rng: Rng, tabs: [BrowserTab]) {
       tab.click(css("#docket"))
       tab.click(css(".folder:nth-child({2 - case})"))
       @tabs[who].open = 1 - case
+    }
+    19..=24 => {
+      suspect = rng.below(2)
+      take_notes(tab, "1.5={suspects[suspect].initial}")
+      var listed = @seen_in(who, case).listed
+      listed[suspect] = not listed[suspect]
+      @tabs[who].unsaved[case].listed = listed
+      @save(who)
     }
     else => {
       tab.reload()
@@ -280,12 +376,26 @@ fn seals_in(entries: [Entry]) -> Seals {
   [seals[0], seals[1]]
 }
 
+fn listed_shown(tab: BrowserTab) -> Listed {
+  label = tab.name_of(postmark("1.5"))
+  [label.contains(suspects[0].title), label.contains(suspects[1].title)]
+}
+
+fn listed_in(notes: [Jotting]) -> Listed {
+  offices = notes.flat_map(jotting => jotting.note.offices)
+  [offices.has(suspects[0]), offices.has(suspects[1])]
+}
+
 fn work_saved(tab: BrowserTab, case: Int) -> Work {
   file = saved_file(tab, "junior-{case + 1}")
   Work {
     seals: seals_in(file.entries),
+    listed: listed_in(file.notes),
     hints: file.hints_taken,
-    hinted_at: file.hinted_at.map(entries => seals_in(entries)),
+    hinted_at: file.hinted_at.map(entries => Asked {
+      seals: seals_in(entries),
+      listed: listed_in(file.hinted_notes),
+    }),
   }
 }
 
@@ -293,13 +403,14 @@ test "two tabs show and save what a plain model does, as storage fills up and em
   set_time_limit(2m)
   tabs = [open_tab("/?case=junior-1"), open_tab("/?case=junior-1")]
   var model = BrowserModel {}, rng = random.new(each(1..=4))
-  for _ in 0..100 {
+  for _ in 0..130 {
     model.play(edit rng, tabs)
     wait(1s)
     for case in 0..2 { expect work_saved(tabs[0], case) == model.saved[case] }
 
     for who, tab in tabs {
-      expect seals_shown(tab) == model.seen_in(who, model.tabs[who].open).seals
+      work = model.seen_in(who, model.tabs[who].open)
+      expect seals_shown(tab) == work.seals and listed_shown(tab) == work.listed
     }
   }
 }
@@ -377,6 +488,16 @@ test "one damaged case opens as new, and the others are as they were" {
   expect tab.is_visible("Case closed")
 }
 
+test "one damaged case costs no other its notes" {
+  tab = open_tab("/?case=junior-2")
+  take_notes(tab, "1.5=E")
+  tab.visit("/?case=junior-1")
+  take_notes(tab, "1.5=A")
+  tab.store(:local, files_key, stored_text(tab).replace("etiquette", "zeppelins"))
+  tab.reload()
+  expect tab.is_visible(damage_notice) and chosen_at(tab, "1.5") == "Anchors"
+}
+
 test "a saved text that's cut short is reported, and a first visit reports nothing" {
   tab = open_tab("/")
   expect not tab.is_visible(damage_notice)
@@ -404,6 +525,9 @@ const damaged_records: List<Text> = [
   `{"entries":[{"stop":{"office":"anchors"},"rule":{}}]}`,
   `{"entries":[{"stop":{"office":"zeppelins","seal":"red"},"rule":{}}]}`,
   `{"entries":[{"stop":{"office":"anchors","seal":"red"},"rule":{"seal":3}}]}`,
+  `{"notes":7}`,
+  `{"notes":[{"place":{"slip":0},"note":{}}]}`,
+  `{"notes":[{"place":{"slip":0,"position":4},"note":{"offices":["zeppelins"]}}]}`,
   `{"entries":` + "[".repeat(500) + "]".repeat(500) + `}`,
 ]
 

@@ -43,8 +43,10 @@ pub live book = fill_in(@puzzle.printed, @file.entries)
 pub live is_solved = @puzzle.is_solved_by(@book)
 pub live workings = @puzzle.slips.map(slip => work_through(slip, @book))
 pub live notes = lay_out(@puzzle, @file.notes)
+
 pub live suppositions =
   List.filled_by(@notes.size, index => suppose(@puzzle.slips[index], @book, @notes[index]))
+
 pub live has_notes = @notes.any(on_slip => on_slip.any(note => not note.is_blank()))
 
 // The address always names the case, so that it can be shared, and so that another tab can't change
