@@ -2,6 +2,7 @@ import icons { Icon }
 import widgets/dialog
 import widgets/shortcuts { KeyCaps }
 import ../rules/mark { Mark }
+import ../rules/note { Note }
 import ./layers { Layers }
 import ./postmark { PostmarkFace }
 
@@ -9,6 +10,11 @@ const example = [
   Mark { office: :anchors, seal: :red },
   Mark { seal: :blue },
   Mark { office: :clocks, seal: :red },
+]
+
+const noted_example = [
+  Layers { ..Layers.of(Mark {}), note: Note { offices: [:anchors, :etiquette], seals: [:red, :blue] } },
+  Layers { ..Layers.of(Mark {}), supposed: Mark { office: :hats, seal: :red } },
 ]
 
 pub view Help(on.close) {
@@ -26,6 +32,7 @@ pub view Help(on.close) {
     </p>
     <Example/>
     <Tips/>
+    <Notes/>
     <Keys/>
   </dialog.Dialog>
 }
@@ -66,14 +73,35 @@ view Tips() {
   </ul>
 }
 
+view Notes() {
+  <p>
+    <strong>"Take notes. "</strong>
+    "Pick a stop, and shortlist the ministries or seals that it could be. Choose one again to take it off. A whole stop opens its rule instead, so press Notes there. Notes never change your book or a stamp."
+  </p>
+  <figure>
+    <div class="stops" aria-hidden="true">
+      for position, layers in noted_example key position {
+        <PostmarkFace number={position + 1} layers={layers}/>
+      }
+    </div>
+    <figcaption>
+      "A longer shortlist shows small. A shortlist of one is "
+      <em>"supposed"</em>
+      ", in a dashed box, and your rules carry on from it. The slip says where your notes don't fit, and Hint finds any that are wrong."
+    </figcaption>
+  </figure>
+}
+
 view Keys() {
   <p class="keys">
+    <span class="lead">"These work the open rule or stop. Tab to a slip's stop, and the arrows open the others."</span>
     <span><KeyCaps keys="a"/>" to "<KeyCaps keys="i"/>" ministry"</span>
     <span><KeyCaps keys="1"/>" to "<KeyCaps keys="4"/>" seal"</span>
     <span>
       <KeyCaps keys="left"/><KeyCaps keys="right"/><KeyCaps keys="up"/><KeyCaps keys="down"/>" move"
     </span>
     <span><KeyCaps keys="backspace"/>" erase"</span>
+    <span><KeyCaps keys="escape"/>" close"</span>
     <span><KeyCaps keys="mod+z"/>" undo"</span>
     <span><KeyCaps keys="?"/>" hint"</span>
   </p>

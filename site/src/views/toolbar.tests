@@ -56,7 +56,8 @@ test "the help opens and closes, and keys don't write behind it" {
   tab = open_tab("/")
   write_rules(tab, "Ar>.b")
   tab.click("How to play")
-  expect tab.texts(css("dialog .initial")) == ["A", "?", "C"]
+  expect tab.texts(css("dialog .initial")) == ["A", "?", "C", "H"]
+  expect tab.is_visible("Take notes.") and tab.texts(css("dialog .maybe-offices > *")) == ["A", "E"]
   tab.press("d")
   tab.press("escape")
   expect tab.count(css("dialog .initial")) == 0
