@@ -54,8 +54,8 @@ pub fn note(word: Str) -> Note {
 
 // Reads "1.5" as slip 1, stop 5, counting from one as the page does.
 pub fn place(word: Str) -> Place {
-  [slip, stop] = word.split('.').list().filter_map(number => number.to_int())
-    else panic("{word} isn't a place")
+  [slip, stop] =
+    word.split('.').list().filter_map(number => number.to_int()) else panic("{word} isn't a place")
   Place { slip: slip - 1, position: stop - 1 }
 }
 

@@ -26,6 +26,12 @@ pub fn Note.has(self, choice: Choice) -> Bool {
 
 // Whether neither shortlist leaves out a half that the mark has.
 pub fn Note.fits(self, mark: Mark) -> Bool {
+  claim result
+    == ((mark.office is none
+        or @offices.size == 0
+        or any office in @offices { mark.office == office })
+      and (mark.seal is none or @seals.size == 0 or any seal in @seals { mark.seal == seal }))
+
   if mark.office is some(office) and not (@offices.is_empty() or @offices.has(office)) {
     return false
   }
@@ -36,6 +42,9 @@ pub fn Note.fits(self, mark: Mark) -> Bool {
 
 // The halves whose shortlists are down to one.
 pub fn Note.sole_choices(self) -> Mark {
+  claim every office: Office { (result.office == office) == (@offices == [office]) }
+  claim every seal: Seal { (result.seal == seal) == (@seals == [seal]) }
+
   Mark {
     office: if @offices is [office] { office } else { none },
     seal: if @seals is [seal] { seal } else { none },
@@ -75,11 +84,15 @@ pub fn is_allowed(puzzle: Puzzle, place: Place, note: Note) -> Bool {
 pub fn note_at(puzzle: Puzzle, jottings: [Jotting], place: Place) -> Note {
   claim result.is_blank() or is_allowed(puzzle, place, result)
 
+  last_allowed(puzzle, jottings, place).tidied()
+}
+
+fn last_allowed(puzzle: Puzzle, jottings: [Jotting], place: Place) -> Note {
   jotting = jottings
       .filter(jotting => jotting.place == place and is_allowed(puzzle, place, jotting.note))
       .last()
     else return Note {}
-  jotting.note.tidied()
+  jotting.note
 }
 
 // A note for each stop of each slip.
@@ -133,4 +146,16 @@ pub proof fn notes_reach_their_stops(
   }
 
   claim note_at(puzzle, after, other) == note_at(puzzle, jottings, other)
+
+  others_are_kept(puzzle, jottings, place, other)
+}
+
+proof fn others_are_kept(puzzle: Puzzle, jottings: [Jotting], place: Place, other: Place) {
+  require other != place
+  claim last_allowed(puzzle, jottings.filter(jotting => jotting.place != place), other)
+    == last_allowed(puzzle, jottings, other)
+
+  if jottings.size > 0 {
+    others_are_kept(puzzle, jottings[..jottings.size - 1], place, other)
+  }
 }

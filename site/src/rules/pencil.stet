@@ -152,7 +152,7 @@ fn find_clash(marks: [Mark], slip: Slip, book: Book) -> Clash? {
 
 // What goes wrong as the letter leaves this stop, if anything does.
 pub fn clash_at(position: Size, marks: [Mark], slip: Slip, book: Book) -> Clash? {
-  proved require position < marks.size and marks.size == slip.marks.size
+  require position < marks.size and marks.size == slip.marks.size
   claim (result is none) == is_clear(position, marks, slip, book)
   claim if result is some(clash) { is_shown(clash, marks, slip, book) }
 

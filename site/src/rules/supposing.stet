@@ -2,8 +2,10 @@
 import ./book { Book }
 import ./journey { send }
 import ./mark { Mark }
-import ./note { Note }
+import ./hint { next_hint }
+import ./note { Jotting, Note, Place, is_wrong, lay_out }
 import ./pencil { clash_at, work_through }
+import ./puzzle { Puzzle }
 import ./slip { Slip, allows_all }
 import ./town { Stop }
 
@@ -58,6 +60,13 @@ pub fn suppose(slip: Slip, book: Book, notes: [Note]) -> Supposition {
 // lowest.
 fn find_misfit(marks: [Mark], notes: [Note], slip: Slip, book: Book) -> Size? {
   proved require marks.size == slip.marks.size and notes.size == marks.size
+  claim if result is some(misfit) {
+    misfit < marks.size and is_misfit(misfit, marks, notes, slip, book)
+  }
+
+  claim every lower in 0..(result else marks.size) {
+    not is_misfit(lower, marks, notes, slip, book)
+  }
 
   clashes = List.filled_by(marks.size, origin => clash_at(origin, marks, slip, book)?.position())
   for position, mark in marks {
@@ -74,6 +83,30 @@ spec fn is_misfit(position: Size, marks: [Mark], notes: [Note], slip: Slip, book
 }
 
 // No note leaves out its stop.
-pub spec fn leave_in(notes: [Note], stops: [Stop]) -> Bool {
+spec fn leave_in(notes: [Note], stops: [Stop]) -> Bool {
   notes.size == stops.size and every i in 0..notes.size { notes[i].fits(Mark.of(stops[i])) }
+}
+
+// If the rules are right and no note is wrong, then all that's supposed really happened, no slip
+// says that its notes don't fit, and no hint says that they're wrong.
+pub proof fn right_notes_never_mislead(
+  puzzle: Puzzle,
+  book: Book,
+  jottings: [Jotting],
+  index: Size,
+) {
+  require puzzle.solution.extends(book) and index < puzzle.slips.size
+  require every place: Place { not is_wrong(puzzle, jottings, place) }
+
+  spec slip = puzzle.slips[index]
+  spec notes = lay_out(puzzle, jottings)[index]
+  spec stops = send(puzzle.solution, slip.letter).stops
+  spec supposition = suppose(slip, book, notes)
+  claim allows_all(supposition.marks, stops) and supposition.misfit is none
+  claim next_hint(puzzle, book, jottings) is not some(:wrong_note(_))
+
+  prove every position in 0..stops.size {
+    not is_wrong(puzzle, jottings, Place { slip: index, position })
+      and notes[position].fits(Mark.of(stops[position]))
+  }
 }

@@ -13,7 +13,10 @@ const example = [
 ]
 
 const noted_example = [
-  Layers { ..Layers.of(Mark {}), note: Note { offices: [:anchors, :etiquette], seals: [:red, :blue] } },
+  Layers {
+    ..Layers.of(Mark {}),
+    note: Note { offices: [:anchors, :etiquette], seals: [:red, :blue] },
+  },
   Layers { ..Layers.of(Mark {}), supposed: Mark { office: :hats, seal: :red } },
 ]
 
@@ -94,7 +97,9 @@ view Notes() {
 
 view Keys() {
   <p class="keys">
-    <span class="lead">"These work the open rule or stop. Tab to a slip's stop, and the arrows open the others."</span>
+    <span class="lead">
+      "These work the open rule or stop. Tab to a slip's stop, and the arrows open the others."
+    </span>
     <span><KeyCaps keys="a"/>" to "<KeyCaps keys="i"/>" ministry"</span>
     <span><KeyCaps keys="1"/>" to "<KeyCaps keys="4"/>" seal"</span>
     <span>

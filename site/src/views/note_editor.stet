@@ -24,11 +24,7 @@ pub view NoteEditor(place: Place) {
       >
         "Clear slip"
       </button>
-      <button
-        class="ghost small icon"
-        aria-label="Close the stop"
-        on.click={desk.leave(place)}
-      >
+      <button class="ghost small icon" aria-label="Close the stop" on.click={desk.leave(place)}>
         <Icon name={icons.x}/>
       </button>
     </header>
