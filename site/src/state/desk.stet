@@ -85,11 +85,9 @@ pub fn is_printed(stop: Stop) -> Bool { not @puzzle.printed.rule(stop).is_blank(
 
 pub fn select(stop: Stop, from: Place? = none) { @opened = :rule(stop, from) }
 
-pub fn open_notes(place: Place) { @opened = :notes(place) }
-
 // Opens the stop's notes, gives it the focus, and brings both it and its choices into view.
 pub fn go_to(place: Place) {
-  open_notes(place)
+  @opened = :notes(place)
   Window.focus(id_of(place))
   Window.scroll_into_view("open-stop")
   Window.scroll_into_view(id_of(place))

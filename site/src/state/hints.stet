@@ -24,7 +24,7 @@ pub fn ask() {
   }
 
   if @hint is some(:mistake(stop)) { desk.select(stop) }
-  if @hint is some(:wrong_note(place)) { desk.open_notes(place) }
+  if @hint is some(:wrong_note(place)) { desk.go_to(place) }
   if @hint is some(:lead(lead)) and @is_spelled_out { desk.select(lead.finding.stop) }
   Window.scroll_into_view("memo")
 }

@@ -90,6 +90,14 @@ test "keys that are pressed in the test letter's form don't write rules" {
   expect tab.is_visible("When Anchors gets a red seal…")
 }
 
+test "after a hint about a note, the arrows go on from its stop" {
+  tab = open_tab("/")
+  take_notes(tab, "4.3=A")
+  tab.click(postmark("1.5"))
+  for key in ["?", "right"] { tab.press(key) }
+  expect tab.texts(css(".editor h3")) == ["Slip 4, stop 4"]
+}
+
 test "a question mark asks for a hint" {
   tab = open_tab("/")
   tab.press("?")
