@@ -7,6 +7,10 @@ It's a page of HTML and SVG, written in Stet. Stet's pages are experimental, and
     stet run --watch    # serves it at http://127.0.0.1:8080
     stet release        # writes the site to site/dist
 
+## Open questions
+
+- The ticket for notes has one Undo take back "just the rule", after a whole rule is written. Undo has always gone half a rule at a time, and still does, so that Undo takes back the rule's last half and no note. Should a whole rule be one step?
+
 ## How to play
 
 Pick a blank in the rule book, or a whole stop on a slip, and choose the next ministry and the new seal. Half a rule will do until you know more. Your rules appear as arrows on the map and in pencil on the slips, and a slip is stamped Explained or Disputed. **Test** sends a letter through the rules so far, and **Hint** says where to look before it gives anything away. The case is closed when every slip is explained.
@@ -62,14 +66,18 @@ The brief left these open, and they were decided here:
 - **Slips don't mislead.** One is judged explained exactly when the book sends its letter as it says. While the book can still be finished so as to explain a slip, that slip isn't disputed and its pencil marks are true. A full book leaves every slip explained or disputed.
 - **A dispute's reason is true.** It shows in the slip's marks, at the stops that it names, and each pencil mark comes from the book's rule for a stop that leads there. Unless an unfinished rule holds it up first, a test letter does just what the dispute says. So does any letter that keeps to the slip and the book as far as that stop, however it crosses the gaps. The exception is a dispute that sends a complaint's letter "round again", which names the rule that closes the loop. That rule is proved to be penciled into the loop. That the dispute depends on it is only tested.
 - **Hints don't lie.** A rule that's called wrong is wrong, and a wrong rule is pointed out before any other hint. A rule that's suggested is right, is news, and is forced by the book and the slip that's named. That slip's letter really takes the step between the two stops that are named. No hint is about a printed rule.
-- **Asking for a hint adds one to the count,** unless the case has been closed or its rules are those of its last counted hint. Then it changes nothing.
-- **Merging a case's unsaved work with another tab's save** keeps the unsaved rules unless the other tab changed the case's rules, and then takes theirs. It keeps a closed stamp from either, and a closed case's count. If both closed it, that's the saved count. When to merge, and the exact total of two tabs' hints, are only tested.
+- **Right notes never mislead.** If the rules are right and no note is wrong, then all that's supposed really happened, no slip has a misfit, and no hint is about notes.
+- **Supposing keeps the record and the pencil,** and fills any other half that has a shortlist of one. Only a slip with no stamp has a misfit. It has one exactly when a half is left out by its shortlist, or the book clashes with the stops as they're supposed, and the lowest such stop is named. How far the rules carry on from a supposed stop is only tested, and so is that a clash is the same as a dispute if the supposed halves had been recorded.
+- **A hint about notes names the first wrong one** on a slip that isn't Explained. It comes after any wrong rule and before any other hint, and those are the same as they'd be with no notes.
+- **What's noted reaches its stop,** and changes no other note. Nothing that's loaded from storage puts a shortlist on a recorded half, or lists a seal that isn't in use.
+- **Asking for a hint adds one to the count,** unless the case has been closed or its rules are those of its last counted hint, as are its notes if the hint is about notes. Then it changes nothing.
+- **Merging a case's unsaved work with another tab's save** keeps the unsaved rules unless the other tab changed the case's rules, and then takes theirs. It does the same for the notes, apart from the rules. It keeps a closed stamp from either, and a closed case's count. If both closed it, that's the saved count. When to merge, and the exact total of two tabs' hints, are only tested.
 - **No two cases share a code,** which is what a link and saved work name a case by.
 - **Start over only runs after a yes** to a question. This one relies on Stet's experimental model of a page.
 
 ### Where the proofs stop
 
-Apart from Start over, they're about the values in site/src/rules. They don't cover the code that passes a click or a key to those rules, or that turns a slip, a dispute or a hint into words and pictures. So "one solution" holds for the player only if the page draws each slip's marks, address and loop, and the printed rules, as they are. That's tested.
+Apart from Start over, they're about the values in site/src/rules. They don't cover the code that passes a click or a key to those rules, or that turns a slip, a dispute, a note or a hint into words and pictures. So "one solution" holds for the player only if the page draws each slip's marks, address and loop, and the printed rules, as they are. That's tested.
 
 The setter isn't proved. Its work is checked each time that a case is opened, and it tries again until a case passes.
 
@@ -79,10 +87,12 @@ The setter isn't proved. Its work is checked each time that a case is opened, an
 - That cases stay as they were published. All 1,000 are pinned, by a fingerprint for each grade, in native code and in the page's JavaScript.
 - That an unfinished book with no mistakes always gets a hint. Hints alone finish all 1,000 cases, one slip at a time and with no guessing, and a sample of them from part way through.
 - That the page shows the certified case, that writing its rules closes it, and that every memo on the way through is true. Each is tried on one case of each grade.
-- That writing, Undo, Redo, Start over and reloading agree with a plain model, over 400 random steps.
+- That rules, notes, Undo, Redo, Start over and reloading agree with a plain model, over 560 random steps.
+- That notes never change a rule, a pencil mark, a stamp, a test letter, or whether the case closes. The functions that work those out aren't given the notes, and the page is tried with right notes and wrong ones.
+- That a memo outlasts taking notes for as long as it's true, and that an Explained slip shows no notes.
 - That each move builds on the newest saved work, even if this tab was asleep when another saved it.
-- That work which couldn't be saved is saved by the next move, along with what other tabs saved. Two tabs agree with a plain model over 400 random steps, as storage fills up and empties.
-- That a damaged record costs no other case its work, and is reported and set aside. Sixteen kinds of damage are tried, and five ways for a tab to come upon it.
+- That work which couldn't be saved is saved by the next move, along with what other tabs saved. Two tabs agree with a plain model of their rules, notes and hints over 520 random steps, as storage fills up and empties.
+- That a damaged record costs no other case its work, and is reported and set aside. Nineteen kinds of damage are tried, and five ways for a tab to come upon it.
 - That a repeated hint is still free after a reload or in another tab, and that Undo and Start over leave a closed case's count alone.
 - That what a screen reader calls pencil is what's drawn in pencil, for a random book in one case of each grade.
 - All else that the page draws and does: its other words, the map, the test letter's travels, the keys, saving, two tabs at once, and fitting a phone.
@@ -91,10 +101,10 @@ To check it all, run `stet prove --thorough` and `stet test --thorough --scripts
 
 ## The code
 
-- site/src/rules has the game, with no state or views. Read town, mark, book, journey and slip first. Then deduction reasons about slips, puzzle certifies a case, and setter invents one. The player's work on a case, and how its hints are counted, is in case_file.
+- site/src/rules has the game, with no state or views. Read town, mark, book, journey and slip first. Then deduction reasons about slips, puzzle certifies a case, and setter invents one. Notes are in note, and what follows from them is in supposing. The player's work on a case, and how its hints are counted, is in case_file.
 - site/src/state has the open case, the saved work, the test letter, hints and keys.
 - site/src/views has what's drawn, each with its styles and its page tests.
 
 A case is generated from its number, and saved work refers to it by that number. So a change to the setter, the deductions or the grades changes the cases under people's work. The fingerprints in setter.tests fail if any case changes.
 
-The page uses Stet's look, icons, data table, dialogs, tabs, toasts, tooltips, shortcuts and undo. It leaves two parts that might have fit. The data table's `grid` edits typed values in place, while a rule here is chosen from buttons and can be opened from a slip or the map, so only its `cells` is used, for the arrow keys. The shortcuts' `Sheet` lists every command, which would be thirteen lines for "A to I" and "1 to 4", so the help uses `KeyCaps`.
+The page uses Stet's look, icons, data table, dialogs, tabs, toasts, tooltips, shortcuts and undo. It leaves four parts that might have fit. The data table's `grid` edits typed values in place, while a rule here is chosen from buttons and can be opened from a slip or the map, so only its `cells` is used, for the arrow keys. The shortcuts' `Sheet` lists every command, which would be thirteen lines for "A to I" and "1 to 4", so the help uses `KeyCaps`. The combobox's `MultiSelect` picks by typing, while a shortlist has at most nine choices, which are best all in view and laid out like the map. A floating panel beside a stop would cover the slips that the player is reasoning from, so an open stop takes the open rule's place.
