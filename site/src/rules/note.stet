@@ -73,6 +73,15 @@ fn Note.tidied(self) -> Note {
 
 // Only a half that the Post Office didn't record has a shortlist, and only of the case's seals.
 pub fn is_allowed(puzzle: Puzzle, place: Place, note: Note) -> Bool {
+  claim result
+    == (puzzle.slips.get(place.slip)?.marks.get(place.position) is some(mark)
+      and (every office: Office {
+        if note.offices.has(office) { mark.office is none }
+      })
+      and (every seal: Seal {
+        if note.seals.has(seal) { mark.seal is none and puzzle.printed.seals().has(seal) }
+      }))
+
   slip = puzzle.slips.get(place.slip) else return false
   recorded = slip.marks.get(place.position) else return false
   (recorded.office is none or note.offices.is_empty())
@@ -115,6 +124,13 @@ pub fn lay_out(puzzle: Puzzle, jottings: [Jotting]) -> List<List<Note>> {
 
 // A note is wrong if it leaves out what really happened at its stop.
 pub fn is_wrong(puzzle: Puzzle, jottings: [Jotting], place: Place) -> Bool {
+  spec note = note_at(puzzle, jottings, place)
+  claim result
+    == (puzzle.slips.get(place.slip) is some(noted)
+      and send(puzzle.solution, noted.letter).stops.get(place.position) is some(stop)
+      and ((note.offices.size > 0 and not note.offices.has(stop.office))
+        or (note.seals.size > 0 and not note.seals.has(stop.seal))))
+
   slip = puzzle.slips.get(place.slip) else return false
   real = send(puzzle.solution, slip.letter).stops.get(place.position) else return false
   not note_at(puzzle, jottings, place).fits(Mark.of(real))
