@@ -9,7 +9,7 @@ It's a page of HTML and SVG, written in Stet. Stet's pages are experimental, and
 
 ## Open questions
 
-- The ticket for notes has one Undo take back "just the rule", after a whole rule is written. Undo has always gone half a rule at a time, and still does, so that Undo takes back the rule's last half and no note. Should a whole rule be one step?
+- The ticket for a slip's hint button doesn't say what it does while a rule or a note is wrong. The standing rules put those before any other hint, so the button points them out first, as Hint does, even if the note is on another slip. A step that's worked out from a wrong rule can be false, but notes don't affect steps. Should the button pass over wrong notes, or those on other slips?
 
 ## How to play
 
@@ -17,11 +17,19 @@ Pick a blank in the rule book, or a whole stop on a slip, and choose the next mi
 
 With a rule open, A to I choose the ministry, 1 to 4 choose the seal, and the arrows move through the book.
 
-There are 250 cases in each of four grades, with two to four seals. The address names the case, as in `?case=registrar-12`, so it can be shared. Your work is kept in the browser, and shared between tabs. Undo goes back as far as when the case was opened, or another tab last changed its rules or notes.
+There are 250 cases in each of four grades, with two to four seals. The address names the case, as in `?case=registrar-12`, so it can be shared. Your work is kept in the browser, and shared between tabs. Undo takes back half a rule at a time, as far as when the case was opened, or another tab last changed its rules or notes.
 
 A screen reader tells evidence from guesses. A stop on a slip says which of its known halves are in pencil and which are supposed, and a printed rule says that it's printed.
 
 A closed case says how many hints it took. A hint isn't counted if the case's rules are exactly what they were at its last counted hint, even after a reload or in another tab. For a hint about notes, the notes have to be what they were too. Once a case has been closed, its count never changes. An uncounted hint is still given in full.
+
+## A hint about one slip
+
+Each slip that has no stamp has a hint button beside Test. It points to the step that Hint would rank easiest among that slip's steps, in the usual memo. There's one memo at a time, so it replaces any other, but if its slip already has a memo about a step, it does what Tell me does. It changes no rule and no note.
+
+- **If the slip has no step to offer,** its memo says so, and goes when a memo about a step would. Look elsewhere, Hint or Hint's key replaces it with Hint's own memo.
+- **It's counted** as a hint about a step is, even if it finds nothing. So asking about another slip before the rules change is free.
+- **A wrong rule still comes first, and then a wrong note,** wherever they are. The button then gives the memo that Hint would, at the same cost.
 
 ## Notes
 
