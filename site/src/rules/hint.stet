@@ -10,7 +10,8 @@ import ./town { Stop }
 // A lead is plain if it can be read straight off the slip, pencil marks and all.
 pub data Lead { slip: Size, finding: Finding, is_plain: Bool }
 
-pub type Hint = mistake(Stop) | wrong_note(Place) | lead(Lead)
+// Only a hint that's asked of one slip can be `no_lead`.
+pub type Hint = mistake(Stop) | wrong_note(Place) | lead(Lead) | no_lead(slip: Size)
 
 // Points out a wrong rule if there is one, since nothing sound can be built on it, and then a wrong
 // note. Otherwise it gives the easiest next deduction.
@@ -29,6 +30,7 @@ pub fn next_hint(puzzle: Puzzle, book: Book, notes: [Jotting]) -> Hint? {
       some(:mistake(stop)) => puzzle.printed.rule(stop).is_blank()
       some(:lead(lead)) => puzzle.printed.rule(lead.finding.stop).is_blank()
       some(:wrong_note(_)) | none => puzzle.solution.extends(book)
+      some(:no_lead(_)) => false
     }
   }
 
@@ -38,13 +40,28 @@ pub fn next_hint(puzzle: Puzzle, book: Book, notes: [Jotting]) -> Hint? {
     some(:wrong_note(named)) => is_astray(named, puzzle, book, notes) and every place: Place {
       if comes_before(place, named) { not is_astray(place, puzzle, book, notes) }
     }
-    some(:lead(_)) | none => every place: Place { not is_astray(place, puzzle, book, notes) }
+    else => every place: Place { not is_astray(place, puzzle, book, notes) }
   }
 
+  if correction(puzzle, book, notes) is some(hint) { return hint }
+  :lead(try easiest(leads(puzzle, book), puzzle, book))
+}
+
+// Gives the easiest next deduction on one slip. A wrong rule or note still comes first.
+pub fn hint_for_slip(puzzle: Puzzle, book: Book, notes: [Jotting], slip: Size) -> Hint {
+  if correction(puzzle, book, notes) is some(hint) { return hint }
+  on_slip = leads(puzzle, book).filter(lead => lead.slip == slip)
+  :lead(easiest(on_slip, puzzle, book) else return :no_lead(slip))
+}
+
+fn correction(puzzle: Puzzle, book: Book, notes: [Jotting]) -> Hint? {
   wrong = book.stops().first_where(stop => not puzzle.solution.rule(stop).extends(book.rule(stop)))
   if wrong is some(stop) { return :mistake(stop) }
-  if first_wrong_note(puzzle, book, notes) is some(place) { return :wrong_note(place) }
-  :lead(try leads(puzzle, book).min_by(lead => (not lead.is_plain, effort(lead, puzzle, book))))
+  :wrong_note(try first_wrong_note(puzzle, book, notes))
+}
+
+fn easiest(choices: [Lead], puzzle: Puzzle, book: Book) -> Lead? {
+  choices.min_by(lead => (not lead.is_plain, effort(lead, puzzle, book)))
 }
 
 // The note is wrong, and its slip isn't Explained.

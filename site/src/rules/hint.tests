@@ -24,9 +24,7 @@ test "hints alone finish all thousand cases" {
 }
 
 // The player begins with some of the right answers, which may have been lucky guesses.
-test "hints alone finish any case" (docket: Docket, head_start: List<(Stop, Bool)>) {
-  set_time_limit(2m)
-  puzzle = set_puzzle(docket)
+fn begun(puzzle: Puzzle, head_start: [(Stop, Bool)]) -> Book {
   var book = copy puzzle.printed
   for (known, is_office) in head_start {
     answer = puzzle.solution.rule(known)
@@ -34,7 +32,13 @@ test "hints alone finish any case" (docket: Docket, head_start: List<(Stop, Bool
     book.write(known, book.rule(known).filled_from(half))
   }
 
-  expect finished_by_hints(puzzle, book) == puzzle.solution
+  book
+}
+
+test "hints alone finish any case" (docket: Docket, head_start: List<(Stop, Bool)>) {
+  set_time_limit(2m)
+  puzzle = set_puzzle(docket)
+  expect finished_by_hints(puzzle, begun(puzzle, head_start)) == puzzle.solution
 }
 
 test "a wrong half is pointed out before anything else" {
@@ -59,4 +63,81 @@ test "then comes the first wrong note, by slip and then stop, unless its slip is
   for word in ["Gb", "Dr", "Eb"] { book.write(stop(word), puzzle.solution.rule(stop(word))) }
   expect next_hint(puzzle, book, jottings("2.2=b 4.3=A")) == some(:wrong_note(place("4.3")))
   expect next_hint(puzzle, book, jottings("2.2=b 1.5=Ab")) == next_hint(puzzle, book, [])
+}
+
+fn first_case_with(rules: Str) -> (Puzzle, Book) {
+  puzzle = set_puzzle(Docket { grade: :junior, number: 1 })
+  var book = copy puzzle.printed
+  for rule in rules.words() { book.write(stop(rule[..2]), mark(rule[3..])) }
+  (puzzle, book)
+}
+
+test "a slip's hint is the easiest step on that slip, if it has one" {
+  (rules, slip, from) = each(
+    ("", 4, some(1)),
+    ("", 5, some(5)),
+    ("Gr>Hb", 4, some(4)),
+    ("Gr>Hb", 3, some(2)),
+    ("Gb>D. Eb>Fr", 2, none),
+  )
+
+  (puzzle, book) = first_case_with(rules)
+  hint = hint_for_slip(puzzle, book, [], slip - 1)
+  if from is some(number) {
+    expect hint is :lead(lead) and lead.slip == slip - 1 and lead.finding.position == number - 1
+  } else {
+    expect hint == :no_lead(slip - 1)
+  }
+}
+
+test "a wrong rule, and then a wrong note, come before a slip's own hint" {
+  slip = each(0..5)
+  (puzzle, book) = first_case_with("Gb>D. Eb>Fr")
+  expect hint_for_slip(puzzle, book, jottings("4.3=A 1.5=A"), slip) == :wrong_note(place("4.3"))
+  expect hint_for_slip(puzzle, book, jottings("4.3=I 1.5=A"), slip)
+    == hint_for_slip(puzzle, book, [], slip)
+
+  (_, mistaken) = first_case_with("Gb>D. Eb>Fr Hr>Gb")
+  expect hint_for_slip(puzzle, mistaken, jottings("4.3=A"), slip) == :mistake(stop("Hr"))
+}
+
+// This is why. The wrong rule disputes no slip, and leads slip 1 to a second wrong rule.
+test "a step that's worked out from a wrong rule can be false" {
+  (puzzle, book) = first_case_with("Br>E.")
+  expect work_through(puzzle.slips[0], book).verdict is :open
+  expect findings(puzzle.slips[0], book)
+    .any(it => not puzzle.solution.rule(it.stop).extends(it.rule))
+}
+
+test "asking one slip agrees with Hint when that slip has the easiest step of all" (
+  docket: Docket,
+  head_start: List<(Stop, Bool)>,
+) {
+  set_time_limit(2m)
+  puzzle = set_puzzle(docket)
+  book = begun(puzzle, head_start)
+  if next_hint(puzzle, book, []) is some(:lead(lead)) {
+    expect hint_for_slip(puzzle, book, [], lead.slip) == :lead(lead)
+  }
+}
+
+test "asking each slip in turn finishes a case, and writes no wrong rule" (docket: Docket) {
+  set_time_limit(2m)
+  puzzle = set_puzzle(docket)
+  var book = copy puzzle.printed
+  while book != puzzle.solution {
+    before = copy book
+    for slip in 0..puzzle.slips.size {
+      match hint_for_slip(puzzle, book, [], slip) {
+        :lead(lead) => {
+          expect lead.slip == slip
+          found = lead.finding
+          book.write(found.stop, book.rule(found.stop).filled_from(found.rule))
+        }
+        other => expect other == :no_lead(slip)
+      }
+    }
+
+    expect book != before
+  }
 }

@@ -34,6 +34,7 @@ pub fn follow() {
     :mistake(stop) => desk.write(stop, _ => Mark {})
     :wrong_note(place) => desk.clear_stop(place)
     :lead(lead) => desk.write(lead.finding.stop, rule => rule.filled_from(lead.finding.rule))
+    :no_lead(_) => {}
   }
 }
 
