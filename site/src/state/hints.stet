@@ -1,5 +1,5 @@
 // A hint first says where to look, and gives the answer only if it's asked for again.
-import ../rules/hint { Hint, Lead, next_hint }
+import ../rules/hint { Hint, Lead, hint_for_slip, next_hint }
 import ../rules/mark { Mark }
 import ../rules/note { Place, is_wrong }
 import ./desk
@@ -15,14 +15,37 @@ pub fn wrong_note_on(slip: Int) -> Place? {
   if @hint is some(:wrong_note(place)) and place.slip == slip { place } else { none }
 }
 
-pub fn ask() {
-  if @hint is none {
-    @hint = next_hint(desk.puzzle, desk.book, desk.file.notes) else return
-    desk.count_hint()
-  } else {
-    @is_spelled_out = true
-  }
+pub fn has_no_lead_on(slip: Size) -> Bool { @hint == some(:no_lead(slip)) }
 
+pub fn ask() {
+  if @hint is none | some(:no_lead(_)) {
+    give(next_hint(desk.puzzle, desk.book, desk.file.notes) else return)
+  } else {
+    spell_out()
+  }
+}
+
+pub fn ask_about(slip: Size) {
+  if lead_on(slip) is none {
+    give(hint_for_slip(desk.puzzle, desk.book, desk.file.notes, slip))
+  } else {
+    spell_out()
+  }
+}
+
+fn give(take new_hint: Hint) {
+  @hint = new_hint
+  @is_spelled_out = false
+  desk.count_hint()
+  show()
+}
+
+fn spell_out() {
+  @is_spelled_out = true
+  show()
+}
+
+fn show() {
   if @hint is some(:mistake(stop)) { desk.select(stop) }
   if @hint is some(:wrong_note(place)) { desk.go_to(place) }
   if @hint is some(:lead(lead)) and @is_spelled_out { desk.select(lead.finding.stop) }

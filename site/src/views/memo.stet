@@ -44,6 +44,13 @@ pub view LeadMemo(lead: Lead, known: [Mark]) {
   </Memo>
 }
 
+pub view NoLeadMemo() {
+  <Memo>
+    <p>"Hint can't find anything new on this slip yet."</p>
+    <button class="small" on.click={hints.ask()}>"Look elsewhere"</button>
+  </Memo>
+}
+
 view Memo(children: view()) {
   <div id="memo" role="status">
     children()

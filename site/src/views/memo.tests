@@ -1,4 +1,4 @@
-import test_tabs { BrowserTab, css, open_tab }
+import test_tabs { BrowserTab, css, open_tab, wait }
 import ../playing {
   all_but_one_rule, cell, chosen_at, rule_in_book, stops_on_slip, take_notes, write_rules,
 }
@@ -177,4 +177,128 @@ test "every memo is true, from the first hint to the closed case" {
   }
 
   expect tab.is_visible("Solved with {taken} hints.")
+}
+
+// Every memo on the page, with the number of the slip that it's stuck to.
+fn memos(tab: BrowserTab) -> List<(Int, Text)> {
+  var found = List<(Int, Text)>()
+  for number in 1..=tab.count(css(".slip")) {
+    for words in tab.texts(css("#slip-{number} #memo p")) { found.push((number, words)) }
+  }
+
+  expect found.size == tab.count(css("#memo"))
+  found
+}
+
+fn plain_step(from: Int) -> Text {
+  "The step from stop {from} to stop {from + 1} shows something that your book doesn't say yet."
+}
+
+fn harder_step(from: Int) -> Text {
+  "Think about the step from stop {from} to stop {from + 1}. "
+    + "What would fit the rest of this slip, the map and your rules?"
+}
+
+const nothing_new: Text = "Hint can't find anything new on this slip yet."
+
+test "a slip's hint replaces another's memo, then tells more, and can be written in" {
+  tab = open_tab("/")
+  tab.click("Hint")
+  expect memos(tab) == [(5, plain_step(5))]
+  tab.click("Hint for slip 4")
+  expect memos(tab) == [(4, plain_step(1))]
+  expect tab.texts(css("#slip-4 .hinted .position")) == ["1", "2"]
+    and tab.count(css(".hinted")) == 2
+  tab.click("Hint for slip 4")
+  expect memos(tab) == [(4, "Stop 1 is Gardens under red, and stop 2 is Hats under blue.")]
+  expect tab.texts(css("#written")) == ["0 of 14 rules written"]
+  tab.click("Write it in")
+  expect memos(tab).is_empty() and tab.texts(css("#written")) == ["1 of 14 rules written"]
+  expect rule_in_book(tab, "Gr") == "Gardens under red: to Hats under blue"
+}
+
+test "another slip's memo starts from the beginning" {
+  tab = open_tab("/")
+  write_rules(tab, "Gr>Hb")
+  tab.click("Hint for slip 4")
+  expect memos(tab) == [(4, harder_step(4))]
+  tab.click("Tell me")
+  expect memos(tab) == [(4, "Stop 4 can only be Hats under red, and stop 5 is sealed in red.")]
+  tab.click("Hint for slip 3")
+  expect memos(tab) == [(3, plain_step(2))]
+}
+
+test "Hint tells more about a slip's memo, and a slip's button about Hint's" {
+  tab = open_tab("/")
+  take_notes(tab, "1.2=B")
+  tab.click("Hint for slip 1")
+  expect memos(tab) == [(1, harder_step(1))]
+  tab.click("Hint")
+  expect memos(tab)
+    == [(1, "Stop 1 is Anchors under red, and stop 2 can only be Bells under blue.")]
+  expect chosen_at(tab, "1.2") == "Bells"
+
+  for label in ["Dismiss the hint", "Hint", "Hint for slip 5"] { tab.click(label) }
+  expect memos(tab) == [(5, "Stop 5 is Bells under blue, and stop 6 is Clocks under blue.")]
+  expect tab.is_visible("When Bells gets a blue seal…")
+}
+
+test "a slip with no step says so, until Hint looks elsewhere" {
+  tab = open_tab("/")
+  write_rules(tab, "Gb>D. Eb>Fr")
+  for _ in 0..2 {
+    tab.click("Hint for slip 2")
+    expect memos(tab) == [(2, nothing_new)] and tab.count(css(".hinted")) == 0
+  }
+
+  match each(0..3) {
+    0 => tab.click("Look elsewhere")
+    1 => tab.click("Hint")
+    else => tab.press("?")
+  }
+
+  expect memos(tab) == [(5, plain_step(5))]
+  write_rules(tab, "Gb>.r Ar>Bb Ab>Db Br>Ab Bb>Cb Dr>Eb Db>Ar Fb>Ib Gr>Hb Hr>Er Hb>Ib Ir>Fb Ib>Hr")
+  expect tab.is_visible("Solved with 1 hint.")
+}
+
+test "a slip's memo outlasts notes, and goes when it's dismissed or the book or the case changes" {
+  (number, words) = each((2, nothing_new), (4, plain_step(1)))
+  tab = open_tab("/")
+  write_rules(tab, "Gb>D. Eb>Fr")
+  tab.click("Hint for slip {number}")
+  take_notes(tab, "2.2=b 4.3=I")
+  expect memos(tab) == [(number, words)]
+  match each(0..4) {
+    0 => tab.click("Dismiss the hint")
+    1 => write_rules(tab, "Ar>B.")
+    2 => write_rules(open_tab("/"), "Ar>B.")
+    else => {
+      tab.click(css("#docket"))
+      tab.click(css(".folder:nth-child(2)"))
+    }
+  }
+
+  wait(1s)
+  expect memos(tab).is_empty()
+}
+
+test "a slip's button points out a wrong rule first, and then a wrong note, wherever they are" {
+  tab = open_tab("/")
+  write_rules(tab, "Br>E.")
+  take_notes(tab, "4.3=A")
+  for _ in 0..2 {
+    tab.click("Hint for slip 1")
+    expect tab.texts(css("#memo p")) == ["Your rule for Bells under red isn't right."]
+  }
+
+  tab.click("Erase it")
+  for number in [1, 4, 4] {
+    tab.click("Hint for slip {number}")
+    expect memos(tab) == [(4, "Your notes on stop 3 leave out what really happened.")]
+  }
+
+  expect chosen_at(tab, "4.3") == "Anchors"
+  for label in ["Erase them", "Hint for slip 1"] { tab.click(label) }
+  expect memos(tab) == [(1, harder_step(1))]
 }

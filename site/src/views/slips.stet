@@ -8,7 +8,7 @@ import ../state/desk
 import ../state/hints
 import ../state/post
 import ./layers { Layers }
-import ./memo { LeadMemo, NoteMemo }
+import ./memo { LeadMemo, NoLeadMemo, NoteMemo }
 import ./postmark { Postmark }
 import ./words { describe_clash }
 
@@ -45,7 +45,7 @@ view SlipCard(number: Int, slip: Slip, workings: Workings, supposition: Supposit
         }
       </h3>
       match workings.verdict {
-        :open => {}
+        :open => <HintButton number={number}/>
         :explained => <span class="rubber-stamp approved">"Explained"</span>
         :contradicted(..) => <span class="rubber-stamp refused">"Disputed"</span>
       }
@@ -76,7 +76,19 @@ view SlipCard(number: Int, slip: Slip, workings: Workings, supposition: Supposit
     }
     if hints.wrong_note_on(number - 1) is some(place) { <NoteMemo place={place}/> }
     if @lead is some(lead) { <LeadMemo lead={lead} known={workings.marks}/> }
+    if hints.has_no_lead_on(number - 1) { <NoLeadMemo/> }
   </article>
+}
+
+view HintButton(number: Int) {
+  <button
+    class="ghost small"
+    aria-label="Hint for slip {number}"
+    on.click={hints.ask_about(number - 1)}
+  >
+    <Icon name={icons.lightbulb}/>
+    <span class="wide-only">"Hint"</span>
+  </button>
 }
 
 view Route(index: Int, slip: Slip, workings: Workings, supposition: Supposition, hinted: Finding?) {

@@ -186,3 +186,19 @@ test "a case of each grade is drawn just as it was certified" {
     expect tab.has_text(css(place), name) and tab.count(css("{place} .wax-{to.seal.name}")) == 1
   }
 }
+
+test "only a slip with no stamp has a hint button" {
+  tab = open_tab("/")
+  write_rules(tab, "Gb>Dr Dr>Eb Eb>Fr")
+  expect tab.texts(css("#slip-2 .rubber-stamp")) == ["Explained"]
+  expect slips_with_hint_buttons(tab) == [1, 3, 4, 5]
+  tab.click("Erase")
+  expect slips_with_hint_buttons(tab) == [1, 2, 3, 4, 5]
+  write_rules(tab, "Gr>D.")
+  expect tab.texts(css("#slip-4 .rubber-stamp")) == ["Disputed"]
+  expect slips_with_hint_buttons(tab) == [1, 2, 3, 5]
+}
+
+fn slips_with_hint_buttons(tab: BrowserTab) -> List<Int> {
+  [1, 2, 3, 4, 5].filter(number => tab.is_visible("Hint for slip {number}"))
+}
