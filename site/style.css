@@ -41,7 +41,7 @@ html { background: var(--desk) }
 /* It also has to clear the slips, which are pinned to the top, and grow with notes, a memo or a dispute. */
 @media (width < 760px) and (height >= 700px) {
   #map { scroll-margin-top: 11rem }
-  .slips ~ * :is(a, button, select, [tabindex]) { scroll-margin-top: 19rem }
+  .slips ~ * :is(a, button, select, [tabindex]), .slips ~ * #memo { scroll-margin-top: 19rem }
 }
 
 body {

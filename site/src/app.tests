@@ -1,4 +1,4 @@
-import test_tabs { BoundingBox, BrowserTab, css, open_tab, wait }
+import test_tabs { BoundingBox, BrowserTab, css, open_blank_tab, open_tab, wait }
 import ./playing { cell, postmark, stops_on_slip, take_notes, write_rules }
 
 with test_tabs
@@ -123,6 +123,81 @@ test "the open rule fits a phone with its button for notes" {
   take_notes(tab, "8.4=Eg")
   tab.click(postmark("8.4"))
   expect tab.is_visible("Notes on stop 4") and not tab.overflows_horizontally(css(".editor"))
+}
+
+fn tab_to(tab: BrowserTab, label: Str) {
+  for _ in 0..40 {
+    if not tab.is_focused(label) { tab.press("tab") }
+  }
+
+  expect tab.is_focused(label)
+}
+
+fn expect_heading_fits(tab: BrowserTab, number: Int) {
+  parts = tab.bounding_boxes(css("#slip-{number} > header > *, #slip-{number} .route"))
+  expect parts.size == 4 and not tab.overflows_horizontally(css("#slip-{number} h3"))
+  for index, part in parts {
+    expect is_within(part, tab.bounding_box(css("#slip-{number}")))
+    expect not parts[..index].any(other => other.overlaps(part))
+  }
+}
+
+test "a slip's buttons fit, and it's in view with its memo, by touch or by keyboard" {
+  set_time_limit(2m)
+  (width, height) = each((390, 760), (320, 480), (820, 1100), (1280, 600))
+  is_by_keyboard = each(false, true)
+  tab = open_blank_tab()
+  if not is_by_keyboard { tab.add_touch_screen() }
+  tab.resize(width, height)
+  tab.visit("/?case=secretary-7")
+
+  // Slip 4 has the longest heading.
+  for number in [4, 8] { expect_heading_fits(tab, number) }
+
+  if is_by_keyboard { tab_to(tab, "Hint for slip 8") }
+  for words in [
+    "Think about the step from stop 1 to stop 2. "
+      + "What would fit the rest of this slip, the map and your rules?",
+    "Stop 1 is Anchors under green, and stop 2 can only be Delays under gold.",
+  ] {
+    if is_by_keyboard { tab.press("enter") } else { tab.tap("Hint for slip 8") }
+    wait(1s)
+    expect tab.texts(css("#slip-8 #memo p")) == [words]
+    for part in tab.bounding_boxes(css("#slip-8 > *")) {
+      expect is_within(part, BoundingBox { x: 0.0, y: 0.0, width: F64(width), height: F64(height) })
+      if tab.count(css(".editor")) == 1 {
+        expect not tab.bounding_box(css(".editor")).overlaps(part)
+      }
+    }
+  }
+
+  expect not tab.overflows_horizontally(css("html"))
+}
+
+test "Look elsewhere brings the new memo into view on a phone, and the focus goes with it" {
+  tab = open_tab("/")
+  tab.resize(390, 760)
+  write_rules(tab, "Gb>D. Eb>Fr")
+  tab.click("Hint for slip 2")
+  tab_to(tab, "Look elsewhere")
+  tab.press("enter")
+  wait(1s)
+  screen = BoundingBox { x: 0.0, y: 0.0, width: 390.0, height: 760.0 }
+  expect is_within(tab.bounding_box(css("#slip-5 #memo")), screen) and tab.is_focused("Tell me")
+}
+
+test "when a pinned slip's button finds a wrong rule, the memo isn't behind the slips" {
+  (width, height) = each((390, 760), (750, 700))
+  tab = open_tab("/")
+  tab.resize(width, height)
+  write_rules(tab, "Hr>Gb")
+  tab.focus("Send a test letter")
+  tab.scroll_by("Send a test letter", 0.0, 1000.0)
+  tab.click("Hint for slip 1")
+  wait(1s)
+  (slips, memo) = (tab.bounding_box(css(".slips")), tab.bounding_box(css("#memo")))
+  expect slips.y + slips.height <= memo.y
+  expect memo.y + memo.height <= tab.bounding_box(css(".editor")).y
 }
 
 test "no run of random clicks breaks the page" {

@@ -39,7 +39,7 @@ pub view LeadMemo(lead: Lead, known: [Mark]) {
           "Think about the step {step}. What would fit the rest of this slip, the map and your rules?"
         }
       </p>
-      <button class="small" on.click={hints.ask()}>"Tell me"</button>
+      <button id="tell-me" class="small" on.click={hints.ask()}>"Tell me"</button>
     }
   </Memo>
 }
@@ -47,8 +47,14 @@ pub view LeadMemo(lead: Lead, known: [Mark]) {
 pub view NoLeadMemo() {
   <Memo>
     <p>"Hint can't find anything new on this slip yet."</p>
-    <button class="small" on.click={hints.ask()}>"Look elsewhere"</button>
+    <button class="small" on.click={look_elsewhere()}>"Look elsewhere"</button>
   </Memo>
+}
+
+// The button goes with its memo, so it hands the focus on. A hint about a note gives it to the stop.
+fn look_elsewhere() {
+  hints.ask()
+  if hints.hint is some(:lead(_)) { Window.focus("tell-me") }
 }
 
 view Memo(children: view()) {
