@@ -101,7 +101,7 @@ test "a wrong rule, and then a wrong note, come before a slip's own hint" {
   expect hint_for_slip(puzzle, mistaken, jottings("4.3=A"), slip) == :mistake(stop("Hr"))
 }
 
-// This is why. The wrong rule disputes no slip, and leads slip 1 to a second wrong rule.
+// This is why. The wrong rule leaves slip 1 with no stamp, and leads it to another wrong rule.
 test "a step that's worked out from a wrong rule can be false" {
   (puzzle, book) = first_case_with("Br>E.")
   expect work_through(puzzle.slips[0], book).verdict is :open

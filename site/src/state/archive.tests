@@ -73,6 +73,7 @@ table Move    | leaves: Str | hints: Int {
   redo        | "Db"        | 0
   shred_undo  | "Db"        | 0
   ask_hint    | "Db"        | 1
+  ask_slip    | "Db"        | 1
   follow_hint | ".."        | 0
 }
 
@@ -85,6 +86,7 @@ fn Move.make(self, tab: BrowserTab) {
     :redo => tab.click("Redo")
     :shred_undo => for label in ["Start over", "Shred them", "Undo"] { tab.click(label) }
     :ask_hint => tab.click("Hint")
+    :ask_slip => tab.click("Hint for slip 4")
     :follow_hint => tab.click("Erase it")
   }
 }
@@ -317,7 +319,8 @@ fn BrowserModel.save(edit self, who: Int) {
 fn BrowserModel.play(edit self, edit rng: Rng, tabs: [BrowserTab]) {
   who = rng.below(2)
   (tab, case) = (tabs[who], @tabs[who].open)
-  match rng.below(26) {
+  step = rng.below(26)
+  match step {
     0..=7 => {
       (blank, seal) = (rng.below(2), Seal.all[rng.below(2)])
       tab.click(cell(blanks[blank]))
@@ -328,7 +331,8 @@ fn BrowserModel.play(edit self, edit rng: Rng, tabs: [BrowserTab]) {
       @save(who)
     }
     8..=12 => {
-      tab.click("Hint")
+      // A slip's hint is counted as Hint's is. These rules never stamp slip 2.
+      tab.click(if step <= 10 { "Hint" } else { "Hint for slip 2" })
       tab.click("Dismiss the hint")
       work = @seen_in(who, case)
       asked = Asked { seals: work.seals, listed: work.listed }

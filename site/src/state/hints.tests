@@ -1,5 +1,5 @@
 import test_tabs { BrowserTab, css, open_blank_tab, open_tab }
-import ../playing { all_but_one_rule, take_notes, write_rules }
+import ../playing { all_but_one_rule, stops_on_slip, take_notes, write_rules }
 
 with test_tabs
 
@@ -138,4 +138,53 @@ test "wrong rules come before wrong notes, and each new hint about notes is coun
     == ["Your notes on stop 3 leave out what really happened."]
   write_rules(tab, "{all_but_one_rule} Ib>Hr")
   expect tab.is_visible("Solved with 3 hints.")
+}
+
+test "asking about any number of slips is one hint, and it counts even if it finds nothing" {
+  tab = open_tab("/")
+  for label in ["Hint for slip 2", "Hint for slip 4"] { tab.click(label) }
+  tab.reload()
+  tab.click("Hint for slip 1")
+  write_rules(tab, "Gb>D. Eb>Fr")
+  tab.click("Hint for slip 2")
+  expect tab.is_visible("Hint can't find anything new on this slip yet.")
+  expect finish(tab) == "Solved with 2 hints."
+}
+
+// The note "1.5=A" is right, and "2.2=b" is wrong.
+test "a slip's hint goes by the rules alone, unless it has to point out a wrong note" {
+  (notes, total) = each(("1.5=A", "1 hint"), ("2.2=b", "2 hints"))
+  tab = open_tab("/")
+  tab.click("Hint for slip 1")
+  take_notes(tab, notes)
+  for label in ["Hint for slip 4", "Dismiss the hint", "Hint"] { tab.click(label) }
+
+  expect finish(tab) == "Solved with {total}."
+}
+
+test "a slip's hint leaves a closed case's count alone" {
+  tab = open_tab("/")
+  expect finish(tab) == "Solved without a single hint."
+  for label in ["Undo", "Hint for slip 4"] { tab.click(label) }
+  expect tab.count(css("#slip-4 #memo")) == 1
+  tab.click("Redo")
+  expect tab.is_visible("Solved without a single hint.")
+}
+
+fn rules_and_notes(tab: BrowserTab) -> List<Text> {
+  tab.texts(css(".rule")) + [1, 2, 3, 4, 5].flat_map(number => stops_on_slip(tab, number))
+}
+
+test "asking about a slip changes no rule and no note, right or wrong, and isn't a step of Undo" {
+  (rules, notes) = each(("", "1.2=B 4.3=AI"), ("Hr>Gb", "1.2=B"), ("", "1.2=D"))
+  tab = open_tab("/")
+  take_notes(tab, notes)
+  write_rules(tab, "{rules} Gb>D. Eb>Fr Fb>I.")
+  tab.click("Undo")
+  before = rules_and_notes(tab)
+  for number in [1, 1, 1, 2, 2, 3, 3, 4, 4, 5, 5] { tab.click("Hint for slip {number}") }
+
+  expect rules_and_notes(tab) == before and tab.is_enabled("Redo")
+  tab.reload()
+  expect rules_and_notes(tab) == before
 }
