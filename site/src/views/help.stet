@@ -73,6 +73,10 @@ view Tips() {
       <strong>"Write half a rule "</strong>
       "if that's all you know. Your rules are penciled into the slips' gaps as you go, and you can send a test letter through them at any time."
     </li>
+    <li>
+      <strong>"Stuck on a slip? "</strong>
+      "Press its light bulb, beside Test, for a hint about that slip, and press it again for the answer. Like the main Hint, it points out any wrong rule or note first."
+    </li>
   </ul>
 }
 

@@ -58,6 +58,7 @@ test "the help opens and closes, and keys don't write behind it" {
   tab.click("How to play")
   expect tab.texts(css("dialog .initial")) == ["A", "?", "C", "H"]
   expect tab.is_visible("Take notes.") and tab.texts(css("dialog .maybe-offices > *")) == ["A", "E"]
+  expect tab.has_text(css("dialog"), "beside Test, for a hint about that slip")
   tab.press("d")
   tab.press("escape")
   expect tab.count(css("dialog .initial")) == 0
