@@ -44,14 +44,45 @@ pub fn next_hint(puzzle: Puzzle, book: Book, notes: [Jotting]) -> Hint? {
   }
 
   if correction(puzzle, book, notes) is some(hint) { return hint }
-  :lead(try easiest(leads(puzzle, book), puzzle, book))
+  :lead(try leads(puzzle, book).min_by(lead => rank(lead, puzzle, book)))
 }
 
 // Gives the easiest next deduction on one slip. A wrong rule or note still comes first.
 pub fn hint_for_slip(puzzle: Puzzle, book: Book, notes: [Jotting], slip: Size) -> Hint {
+  // Apart from that, the notes make no difference.
+  claim match (next_hint(puzzle, book, notes), easiest_on(slip, puzzle, book)) {
+    (some(:mistake(stop)), _) => result == :mistake(stop)
+    (some(:wrong_note(place)), _) => result == :wrong_note(place)
+    (_, some(lead)) => result == :lead(lead)
+    (_, none) => result == :no_lead(slip)
+  }
+
+  // It never talks the player into a wrong rule, whatever is in the book.
+  claim if result is :lead(lead) and book.seal_count == puzzle.solution.seal_count {
+    puzzle.solution.extends(book) and is_true(lead, puzzle, book)
+  }
+
+  claim if result is :lead(lead) and book.extends(puzzle.printed) {
+    puzzle.printed.rule(lead.finding.stop).is_blank()
+  }
+
   if correction(puzzle, book, notes) is some(hint) { return hint }
-  on_slip = leads(puzzle, book).filter(lead => lead.slip == slip)
-  :lead(easiest(on_slip, puzzle, book) else return :no_lead(slip))
+  :lead(easiest_on(slip, puzzle, book) else return :no_lead(slip))
+}
+
+fn easiest_on(slip: Size, puzzle: Puzzle, book: Book) -> Lead? {
+  claim if result is some(lead) {
+    lead.slip == slip and leads(puzzle, book).has(lead) and every other in leads(puzzle, book) {
+      other.slip != slip or rank(lead, puzzle, book) <= rank(other, puzzle, book)
+    }
+  }
+
+  // A slip is only said to have no step if it settles nothing new.
+  claim if result is none and slip < puzzle.slips.size {
+    findings(puzzle.slips[slip], book).is_empty()
+  }
+
+  leads(puzzle, book).filter(lead => lead.slip == slip).min_by(lead => rank(lead, puzzle, book))
 }
 
 fn correction(puzzle: Puzzle, book: Book, notes: [Jotting]) -> Hint? {
@@ -60,8 +91,9 @@ fn correction(puzzle: Puzzle, book: Book, notes: [Jotting]) -> Hint? {
   :wrong_note(try first_wrong_note(puzzle, book, notes))
 }
 
-fn easiest(choices: [Lead], puzzle: Puzzle, book: Book) -> Lead? {
-  choices.min_by(lead => (not lead.is_plain, effort(lead, puzzle, book)))
+// The lowest is the easiest.
+fn rank(lead: Lead, puzzle: Puzzle, book: Book) -> (Bool, Int) {
+  (not lead.is_plain, effort(lead, puzzle, book))
 }
 
 // The note is wrong, and its slip isn't Explained.
@@ -111,6 +143,13 @@ spec fn is_true(lead: Lead, puzzle: Puzzle, book: Book) -> Bool {
 fn leads(puzzle: Puzzle, book: Book) -> List<Lead> {
   claim if puzzle.solution.extends(book) {
     every lead in result { is_true(lead, puzzle, book) }
+  }
+
+  // No slip's findings are left out.
+  claim every index, slip in puzzle.slips {
+    every finding in findings(slip, book) {
+      any lead in result { lead.slip == index and lead.finding == finding }
+    }
   }
 
   var found = List<Lead>()

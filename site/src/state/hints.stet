@@ -2,6 +2,7 @@
 import ../rules/hint { Hint, Lead, hint_for_slip, next_hint }
 import ../rules/mark { Mark }
 import ../rules/note { Place, is_wrong }
+import ./archive
 import ./desk
 
 pub var hint: Hint? = none
@@ -26,6 +27,9 @@ pub fn ask() {
 }
 
 pub fn ask_about(slip: Size) {
+  // Rules and notes are only changed through the archive, and counting a hint leaves them alone.
+  claim never uses archive.change except [desk.count_hint]
+
   if lead_on(slip) is none {
     give(hint_for_slip(desk.puzzle, desk.book, desk.file.notes, slip))
   } else {

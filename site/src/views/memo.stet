@@ -51,7 +51,7 @@ pub view NoLeadMemo() {
   </Memo>
 }
 
-// The button goes with its memo, so it hands the focus on. A hint about a note gives it to the stop.
+// The button goes with its memo, so it hands on the focus. A hint about a note does that itself.
 fn look_elsewhere() {
   hints.ask()
   if hints.hint is some(:lead(_)) { Window.focus("tell-me") }
