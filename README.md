@@ -74,6 +74,8 @@ The brief left these open, and they were decided here:
 - **Slips don't mislead.** One is judged explained exactly when the book sends its letter as it says. While the book can still be finished so as to explain a slip, that slip isn't disputed and its pencil marks are true. A full book leaves every slip explained or disputed.
 - **A dispute's reason is true.** It shows in the slip's marks, at the stops that it names, and each pencil mark comes from the book's rule for a stop that leads there. Unless an unfinished rule holds it up first, a test letter does just what the dispute says. So does any letter that keeps to the slip and the book as far as that stop, however it crosses the gaps. The exception is a dispute that sends a complaint's letter "round again", which names the rule that closes the loop. That rule is proved to be penciled into the loop. That the dispute depends on it is only tested.
 - **Hints don't lie.** A rule that's called wrong is wrong, and a wrong rule is pointed out before any other hint. A rule that's suggested is right, is news, and is forced by the book and the slip that's named. That slip's letter really takes the step between the two stops that are named. No hint is about a printed rule.
+- **A slip's hint is about that slip,** unless Hint would point out a wrong rule or note, and then it's the same as Hint's. All that's said above of a suggested rule holds for it, and notes don't change which step it is. No step on the slip ranks as easier, by the ranking that Hint uses, and it only finds nothing if the deductions settle nothing new on that slip. The ranking itself, and that the deductions miss nothing that a case needs, are only tested.
+- **Asking about a slip changes no rule and no note.** Its only change to the case's file is to count the hint. This relies on Stet's experimental model of a page.
 - **Right notes never mislead.** If the rules are right and no note is wrong, then all that's supposed really happened, no slip has a misfit, and no hint is about notes.
 - **Supposing keeps the record and the pencil,** and fills any other half that has a shortlist of one. Only a slip with no stamp has a misfit. It has one exactly when a half is left out by its shortlist, or the book clashes with the stops as they're supposed, and the lowest such stop is named. How far the rules carry on from a supposed stop is only tested, and so is that a clash is the same as a dispute if the supposed halves had been recorded.
 - **A hint about notes names the first wrong one** on a slip that isn't Explained. It comes after any wrong rule and before any other hint, and those are the same as they'd be with no notes.
@@ -85,7 +87,7 @@ The brief left these open, and they were decided here:
 
 ### Where the proofs stop
 
-Apart from Start over, they're about the values in site/src/rules. They don't cover the code that passes a click or a key to those rules, or that turns a slip, a dispute, a note or a hint into words and pictures. So "one solution" holds for the player only if the page draws each slip's marks, address and loop, and the printed rules, as they are. That's tested.
+Apart from Start over and what asking about a slip may change, they're about the values in site/src/rules. They don't cover the code that passes a click or a key to those rules, or that turns a slip, a dispute, a note or a hint into words and pictures. So "one solution" holds for the player only if the page draws each slip's marks, address and loop, and the printed rules, as they are. That's tested.
 
 The setter isn't proved. Its work is checked each time that a case is opened, and it tries again until a case passes.
 
@@ -94,6 +96,8 @@ The setter isn't proved. Its work is checked each time that a case is opened, an
 - That the setter finds a case at all. The tests set all 1,000, and check them against their grades. For fifteen, a separate brute-force search confirms that there's one solution.
 - That cases stay as they were published. All 1,000 are pinned, by a fingerprint for each grade, in native code and in the page's JavaScript.
 - That an unfinished book with no mistakes always gets a hint. Hints alone finish all 1,000 cases, one slip at a time and with no guessing, and a sample of them from part way through.
+- That asking each slip in turn finishes a case, and that a slip gives Hint's own step if it has that one. Both are tried on a sample of cases.
+- Which slips have a hint button, which memo each press leaves, and that a slip's hint is counted as Hint's is.
 - That the page shows the certified case, that writing its rules closes it, and that every memo on the way through is true. Each is tried on one case of each grade.
 - That rules, notes, Undo, Redo, Start over and reloading agree with a plain model, over 560 random steps.
 - That notes never change a rule, a pencil mark, a stamp, a test letter, or whether the case closes. The functions that work those out aren't given the notes, and the page is tried with right notes and wrong ones.
