@@ -66,28 +66,35 @@ The brief left these open, and they were decided here:
 
 ### Proved
 
-- **The same office and seal always give the same result.** A letter's journey follows the book's one rule for each pair. A rule can name any office that one of the twelve tubes leads to and any seal that's in use, and nothing else.
-- **A letter circles forever exactly when it repeats an office with the same seal.** One that repeats is still undelivered and moving after any number of hops, and any other has stopped. Working out a journey always ends.
-- **A case that passes the setter's check has exactly one solution, and its slips exercise every blank rule.** Each slip's first mark is where its letter was posted, a delivery's last mark is whole, and so is every printed rule.
-- **What's written reaches the book.** A lawful rule that's entered in a blank, or erased from it, changes that rule and no other. Nothing that's entered or loaded from storage can change a printed rule.
-- **Every case can be closed,** by entering the solution's rule in each blank. The test for a closed case passes for that solution, and for no other book that keeps the printed rules.
-- **Slips don't mislead.** One is judged explained exactly when the book sends its letter as it says. While the book can still be finished so as to explain a slip, that slip isn't disputed and its pencil marks are true. A full book leaves every slip explained or disputed.
-- **A dispute's reason is true.** It shows in the slip's marks, at the stops that it names, and each pencil mark comes from the book's rule for a stop that leads there. Unless an unfinished rule holds it up first, a test letter does just what the dispute says. So does any letter that keeps to the slip and the book as far as that stop, however it crosses the gaps. The exception is a dispute that sends a complaint's letter "round again", which names the rule that closes the loop. That rule is proved to be penciled into the loop. That the dispute depends on it is only tested.
-- **Hints don't lie.** A rule that's called wrong is wrong, and a wrong rule is pointed out before any other hint. A rule that's suggested is right, is news, and is forced by the book and the slip that's named. That slip's letter really takes the step between the two stops that are named. No hint is about a printed rule.
-- **A slip's hint is about that slip,** unless Hint would point out a wrong rule or note, and then it's the same as Hint's. All that's said above of a suggested rule holds for it, and notes don't change which step it is. No step on the slip ranks as easier, by the ranking that Hint uses, and it only finds nothing if the deductions settle nothing new on that slip. The ranking itself, and that the deductions miss nothing that a case needs, are only tested.
-- **Asking about a slip changes no rule and no note.** Its only change to the case's file is to count the hint. This relies on Stet's experimental model of a page.
+- **The same office and seal always give the same result.** A letter's journey follows the book's one rule for each pair. A rule can name any neighboring office and any seal that's in use, and nothing else.
+- **A letter circles forever exactly when it repeats an office with the same seal.** Any other letter is delivered, or held at an unfinished rule. Working out a journey always ends.
+- **A case that passes the setter's check has exactly one solution, and its slips exercise every blank rule.** Each slip shows where its letter was posted. A delivery's last stop is whole, and so is every printed rule.
+- **What's written reaches the book.** Writing an allowed rule in a blank, or erasing it, changes that rule and no other. Nothing that's written or loaded can change a printed rule.
+- **Every case can be closed,** by writing its solution. No other way of filling the blanks explains all of its slips.
+- **Stamps don't mislead.** A slip is Explained exactly when the book sends its letter as the slip says. It's never Disputed while the book could still be finished so as to explain it. A full book leaves every slip with one stamp or the other.
+- **If your rules are right, the pencil marks are true.** Each one comes from the rule for a stop that leads there. So a wrong rule can leave false marks, even on an Explained slip.
+- **A dispute's reason is true.** It can be seen on the slip, at the stops that it names. A test letter does just what the dispute says, unless an unfinished rule holds it up first. Filling in the book's gaps can't make the reason untrue of a letter that keeps to the slip that far. The exception is "Your book sends it round again", which blames the rule that closes a complaint's loop. That the dispute depends on that rule is only tested.
+- **Hints don't lie.** A rule that's called wrong is wrong, and a wrong rule is pointed out before any other hint. A suggested rule is right, isn't in the book yet, and is forced by the book and the slip that's named. That slip's letter really takes the step that's named. No hint is about a printed rule.
+- **A slip's hint is about that slip,** unless there's a wrong rule or note for Hint to point out first. Its step is as true as Hint's, and notes don't change which step it is. It's the first in rank of the steps found on that slip. Finding and ranking the steps are only tested, and "can't find anything new" doesn't mean that there's nothing to find.
+- **Asking about a slip only counts a hint,** and counting changes no rule and no note. The code that fetches the case's work to be counted, and saves it again, is only tested.
 - **Right notes never mislead.** If the rules are right and no note is wrong, then all that's supposed really happened, no slip has a misfit, and no hint is about notes.
-- **Supposing keeps the record and the pencil,** and fills any other half that has a shortlist of one. Only a slip with no stamp has a misfit. It has one exactly when a half is left out by its shortlist, or the book clashes with the stops as they're supposed, and the lowest such stop is named. How far the rules carry on from a supposed stop is only tested, and so is that a clash is the same as a dispute if the supposed halves had been recorded.
-- **A hint about notes names the first wrong one** on a slip that isn't Explained. It comes after any wrong rule and before any other hint, and those are the same as they'd be with no notes.
-- **What's noted reaches its stop,** and changes no other note. Nothing that's loaded from storage puts a shortlist on a recorded half, or lists a seal that isn't in use.
-- **Asking for a hint adds one to the count,** unless the case has been closed or its rules are those of its last counted hint, as are its notes if the hint is about notes. Then it changes nothing.
-- **Merging a case's unsaved work with another tab's save** keeps the unsaved rules unless the other tab changed the case's rules, and then takes theirs. It does the same for the notes, apart from the rules. It keeps a closed stamp from either, and a closed case's count. If both closed it, that's the saved count. When to merge, and the exact total of two tabs' hints, are only tested.
-- **No two cases share a code,** which is what a link and saved work name a case by.
-- **Start over only runs after a yes** to a question. This one relies on Stet's experimental model of a page.
+- **Supposing keeps the record and the pencil,** and fills any other half that has a shortlist of one. How far the rules carry on from there is only tested.
+- **A misfit names the lowest stop that doesn't fit.** A slip has one exactly when it has no stamp, and either a shortlist leaves out a penciled or supposed half, or the book clashes with the supposed stops. That such a clash would be a dispute, had those halves been recorded, is only tested.
+- **A hint about notes names the first wrong one** on a slip that isn't Explained. It comes after any wrong rule and before any other hint. Those other hints are the same as they'd be with no notes.
+- **What's noted reaches its stop,** and changes no other note. Nothing that's loaded puts a shortlist on a recorded half, or lists a seal that isn't in use.
+- **A new hint adds one to the count, unless it's a repeat or the case has been closed.** It's a repeat if the rules are the same as at the last counted hint. For a hint about notes, the notes have to be the same too. Which presses ask for a new hint is only tested.
+- **When unsaved work meets another tab's save of the same case,** the unsaved rules are kept, unless that tab changed the rules. Then its rules replace them all. Notes are judged separately, in the same way. A closed stamp from either tab is kept with its count, or with the saved count if both closed the case. When this happens, and the exact total of the two tabs' hints, are only tested.
+- **No two cases share a code,** such as `junior-1`, which names a case in links and in saved work.
+- **Start over only runs after a yes** to a question.
 
 ### Where the proofs stop
 
-Apart from Start over and what asking about a slip may change, they're about the values in site/src/rules. They don't cover the code that passes a click or a key to those rules, or that turns a slip, a dispute, a note or a hint into words and pictures. So "one solution" holds for the player only if the page draws each slip's marks, address and loop, and the printed rules, as they are. That's tested.
+The proofs about Start over, and about what asking about a slip may change, rely on Stet's experimental model of a page. The rest are about the game's rules, in site/src/rules. These parts are only tested:
+
+- **Taking input.** That's passing a click or a key to the rules.
+- **Drawing.** That's turning a slip, a dispute, a note or a hint into words and pictures. So "one solution" holds for the player only if the page draws the slips and the printed rules as they are.
+- **Saving and loading.** No proof says that work is kept, or that a failed save is reported.
+- **Telling whether rules or notes have changed.** Counting hints and merging two tabs' work both depend on this, and their proofs take it on trust.
 
 The setter isn't proved. Its work is checked each time that a case is opened, and it tries again until a case passes.
 
