@@ -7,10 +7,6 @@ It's a page of HTML and SVG, written in Stet. Stet's pages are experimental, and
     stet run --watch    # serves it at http://127.0.0.1:8080
     stet release        # writes the site to site/dist
 
-## Open questions
-
-- The ticket for a slip's hint button doesn't say what it does while a rule or a note is wrong. The standing rules put those before any other hint, so the button points them out first, as Hint does, even if the note is on another slip. A step that's worked out from a wrong rule can be false, but notes don't affect steps. Should the button pass over wrong notes, or those on other slips?
-
 ## How to play
 
 Pick a blank in the rule book, or a whole stop on a slip, and choose the next ministry and the new seal. Half a rule will do until you know more. Your rules appear as arrows on the map and in pencil on the slips, and a slip is stamped Explained or Disputed. **Test** sends a letter through the rules so far, and **Hint** says where to look before it gives anything away. The case is closed when every slip is explained.
