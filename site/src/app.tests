@@ -1,4 +1,5 @@
 import test_tabs { BoundingBox, BrowserTab, css, open_blank_tab, open_tab, wait }
+import ./looking { is_within }
 import ./playing { cell, postmark, stops_on_slip, take_notes, write_rules }
 
 with test_tabs
@@ -59,13 +60,6 @@ test "nothing that the keyboard reaches is behind the pinned slips, however tall
   }
 
   expect tab.is_focused(cell("Ar"))
-}
-
-fn is_within(inner: BoundingBox, outer: BoundingBox) -> Bool {
-  inner.x >= outer.x
-    and inner.y >= outer.y
-    and inner.x + inner.width <= outer.x + outer.width
-    and inner.y + inner.height <= outer.y + outer.height
 }
 
 fn expect_in_view_together(tab: BrowserTab, stop: Str, width: Int, height: Int) {

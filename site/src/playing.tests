@@ -7,6 +7,9 @@ import ./rules/town { Office }
 pub const all_but_one_rule =
   "Ar>Bb Ab>Db Br>Ab Bb>Cb Dr>Eb Db>Ar Eb>Fr Fb>Ib Gr>Hb Gb>Dr Hr>Er Hb>Ib Ir>Fb"
 
+pub const unsaved_warning = "Your changes couldn't be saved on this device."
+pub const damage_notice = "Some saved work couldn't be read."
+
 pub fn stops_on_slip(tab: BrowserTab, number: Int) -> List<Text> {
   List.filled_by(
     tab.count(css("#slip-{number} .postmark")),

@@ -1,7 +1,8 @@
 import random { Rng }
 import test_tabs { BrowserTab, css, open_blank_tab, open_tab, wait }
 import ../playing {
-  all_but_one_rule, cell, chosen_at, postmark, rule_in_book, take_notes, write_rules,
+  all_but_one_rule, cell, chosen_at, damage_notice, postmark, rule_in_book, take_notes,
+  unsaved_warning, write_rules,
 }
 import ../rules/entries { Entry, with_rule }
 import ../rules/notation { jottings, mark, stop }
@@ -183,7 +184,7 @@ test "work that couldn't be saved is still there when the tab is looked at again
   tab.hide()
   tab.show()
   expect tab.texts(css("#written")) == ["2 of 14 rules written"]
-  expect tab.is_visible("Your changes couldn't be saved on this device.")
+  expect tab.is_visible(unsaved_warning)
   tab.set_storage_full(false)
   write_rules(tab, "Eb>Fr")
   tab.reload()
@@ -198,7 +199,7 @@ test "a tab that couldn't save does so once there's room, though another has sav
   one.set_storage_full(false)
   two.click("Hint")
   write_rules(one, "Eb>Fr")
-  expect not one.is_visible("Your changes couldn't be saved on this device.")
+  expect not one.is_visible(unsaved_warning)
   one.reload()
   expect rule_in_book(one, "Ar") == "Anchors under red: to Bells under blue"
   expect rule_in_book(one, "Dr") == "Delays under red: to Etiquette under blue"
@@ -463,7 +464,6 @@ test "work that couldn't be saved outlasts making room by clearing the saved wor
   expect tab.texts(css("#written")) == ["2 of 14 rules written"]
 }
 
-const damage_notice = "Some saved work couldn't be read."
 const aside_key = "nine-ministries.files.unread"
 
 fn stored_text(tab: BrowserTab) -> Text {
