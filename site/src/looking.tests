@@ -16,18 +16,17 @@ pub fn Screen.open(self, code: Str) -> BrowserTab {
   tab
 }
 
-// All that's pinned, or floats, or that a column's contents can be scrolled out of sight behind.
-const covers = ".masthead, .slips, .editor, dialog, [popover]"
+// All that can hide something else, from the back to the front.
+const layers: List<Text> = [".masthead, .slips", ".editor", "dialog, [popover]"]
 
 // Each match is wholly on the screen, with nothing over it.
 pub fn Screen.expect_in_view(self, tab: BrowserTab, selector: Str) {
   frames = boxes(tab, ".pile:has({selector})")
     + [BoundingBox { x: 0.0, y: 0.0, width: F64(@width), height: F64(@height) }]
 
-  // Only a popover can cover a popover, apart from a dialog that's opened later.
-  is_afloat = tab.count(css("[popover]:has({selector})")) > 0
-  others =
-    boxes(tab, ":is({if is_afloat { "dialog, [popover]" } else { covers }}):not(:has({selector}))")
+  holders = "{selector}, :has({selector})"
+  own_layer = layers.find_last_where(layer => tab.count(css(":is({layer}):is({holders})")) > 0)
+  others = boxes(tab, ":is({layers[(own_layer else 0)..].join(", ")}):not({holders})")
   for box in tab.bounding_boxes(css(selector)) {
     for frame in frames { expect is_within(trimmed(box), frame) }
     for other in others { expect not trimmed(box).overlaps(other) }

@@ -69,3 +69,58 @@ test "on a phone, the notice about damage leaves a rule's choices and a stop's i
     expect_warned(tab, screen, damage_notice)
   }
 }
+
+test "both warnings stay in view and cover nothing, however the page is scrolled and whatever is open" {
+  set_time_limit(2m)
+  screen = each(phone(360, 640), phone(390, 760), phone(844, 390), window(1280, 551))
+  tab = screen.open("secretary-7")
+  cut_saved_text_short(tab)
+  tab.set_storage_full(true)
+  write_rules(tab, "Er>B.")
+  expect tab.is_visible(unsaved_warning) and tab.is_visible(damage_notice)
+  expect not tab.overflows_horizontally(css("#warnings p"))
+  for opener in [postmark("1.2"), cell("Ir"), postmark("10.1")] {
+    tab.click(opener)
+    screen.expect_in_view(tab, "#warnings p")
+    expect not tab.bounding_box(css("#warnings")).overlaps(tab.bounding_box(css(".editor")))
+  }
+
+  for distance in [2000.0, -2000.0] {
+    tab.scroll_by(css("#warnings"), 0.0, distance)
+    screen.expect_in_view(tab, "#warnings p")
+  }
+
+  screen.expect_in_view(tab, ".masthead h1")
+  for opener in [css("#docket"), "How to play", "Start over"] {
+    tab.click(opener)
+    screen.expect_in_view(tab, "#warnings p")
+    screen.expect_in_view(tab, "dialog")
+    tab.press("escape")
+  }
+}
+
+test "a screen reader's live region gets the warning once, and no move or case changes it" {
+  tab = open_tab("/")
+  region = css("#warnings[aria-live]")
+  expect tab.count(region) == 1 and not tab.is_visible(unsaved_warning)
+  tab.set_storage_full(true)
+  write_rules(tab, "Ar>B.")
+  always(
+    () => tab.texts(region) == [unsaved_warning],
+    () => {
+      write_rules(tab, "Ar>.b Dr>Eb")
+      for label in ["Hint", "Undo", css("#docket"), "Case 2"] { tab.click(label) }
+    },
+  )
+}
+
+test "with no room, opening a case brings no warning, and undoing the only unsaved move ends it" {
+  tab = open_tab("/")
+  tab.set_storage_full(true)
+  for label in [css("#docket"), "Case 2"] { tab.click(label) }
+  expect not tab.is_visible(unsaved_warning)
+  write_rules(tab, "Ar>B.")
+  expect tab.is_visible(unsaved_warning)
+  tab.click("Undo")
+  expect not tab.is_visible(unsaved_warning)
+}
