@@ -42,9 +42,9 @@ Notes never change a rule, a pencil mark, a stamp, a test letter, or whether the
 
 ## Saved work
 
-If a move can't be saved, the page says so, and the tab keeps it. Once there's room, that tab's next move saves all of its work, and keeps what other tabs saved meanwhile. If another tab has saved different rules for the same case, those replace the unsaved ones. The same goes for notes, which are judged apart from the rules. A closed stamp from either tab is kept, with the count that it was given for. Otherwise the two tabs' hints add up, and one that both have just asked for counts once.
+If a move can't be saved, the tab keeps it, and a bar across the top of the screen says "Your changes couldn't be saved on this device." The bar can't be dismissed. It stays through scrolling, dialogs and other cases, and goes when the tab has nothing left to save. A screen reader is told when it appears. The page makes room for it, so it covers nothing. Once there's room, that tab's next move saves all of its work, and keeps what other tabs saved meanwhile. If another tab has saved different rules for the same case, those replace the unsaved ones. The same goes for notes, which are judged apart from the rules. A closed stamp from either tab is kept, with the count that it was given for. Otherwise the two tabs' hints add up, and one that both have just asked for counts once.
 
-A case whose saved record can't be read opens as new, and the others are untouched. They all open as new only if the saved text can't be read as a whole. A tab that's already open shows the same, apart from any case that it has unsaved work on. Either way the page says "Some saved work couldn't be read.", until that's dismissed. The damaged text is set aside before a save replaces it, under `nine-ministries.files.unread`, or `.unread.2` and so on if that's taken. If there's no room for that, the save fails. An entry that can be read but breaks the rules is left out quietly. So is all of a stop's note, if there's no such stop, or it lists a recorded half or a seal that isn't in use.
+A case whose saved record can't be read opens as new, and the others are untouched. They all open as new only if the saved text can't be read as a whole. A tab that's already open shows the same, apart from any case that it has unsaved work on. Either way another such bar says "Some saved work couldn't be read.", until that's dismissed. The damaged text is set aside before a save replaces it, under `nine-ministries.files.unread`, or `.unread.2` and so on if that's taken. If there's no room for that, the save fails. An entry that can be read but breaks the rules is left out quietly. So is all of a stop's note, if there's no such stop, or it lists a recorded half or a seal that isn't in use.
 
 ## Limits
 
@@ -106,7 +106,7 @@ The setter isn't proved. Its work is checked each time that a case is opened, an
 - That notes never change a rule, a pencil mark, a stamp, a test letter, or whether the case closes. The functions that work those out aren't given the notes, and the page is tried with right notes and wrong ones.
 - That a memo outlasts taking notes for as long as it's true, and that an Explained slip shows no notes.
 - That each move builds on the newest saved work, even if this tab was asleep when another saved it.
-- That work which couldn't be saved is saved by the next move, along with what other tabs saved. Two tabs agree with a plain model of their rules, notes and hints over 520 random steps, as storage fills up and empties.
+- That work which couldn't be saved is saved by the next move, along with what other tabs saved. Two tabs agree with a plain model of their rules, notes and hints over 520 random steps, as storage fills up and empties, and each warns whenever it has unsaved work.
 - That a damaged record costs no other case its work, and is reported and set aside. Nineteen kinds of damage are tried, and five ways for a tab to come upon it.
 - That a repeated hint is still free after a reload or in another tab, and that Undo and Start over leave a closed case's count alone.
 - That what a screen reader calls pencil is what's drawn in pencil, for a random book in one case of each grade.
@@ -122,4 +122,4 @@ To check it all, run `stet prove --thorough` and `stet test --thorough --scripts
 
 A case is generated from its number, and saved work refers to it by that number. So a change to the setter, the deductions or the grades changes the cases under people's work. The fingerprints in setter.tests fail if any case changes.
 
-The page uses Stet's look, icons, data table, dialogs, tabs, toasts, tooltips, shortcuts and undo. It leaves four parts that might have fit. The data table's `grid` edits typed values in place, while a rule here is chosen from buttons and can be opened from a slip or the map, so only its `cells` is used, for the arrow keys. The shortcuts' `Sheet` lists every command, which would be thirteen lines for "A to I" and "1 to 4", so the help uses `KeyCaps`. The combobox's `MultiSelect` picks by typing, while a shortlist has at most nine choices, which are best all in view and laid out like the map. A floating panel beside a stop would cover the slips that the player is reasoning from, so an open stop takes the open rule's place.
+The page uses Stet's look, icons, data table, dialogs, tabs, toasts, tooltips, shortcuts and undo. It leaves five parts that might have fit. The warnings about saved work aren't toasts or Stet's own notice, which float over the page and can always be dismissed. The data table's `grid` edits typed values in place, while a rule here is chosen from buttons and can be opened from a slip or the map, so only its `cells` is used, for the arrow keys. The shortcuts' `Sheet` lists every command, which would be thirteen lines for "A to I" and "1 to 4", so the help uses `KeyCaps`. The combobox's `MultiSelect` picks by typing, while a shortlist has at most nine choices, which are best all in view and laid out like the map. A floating panel beside a stop would cover the slips that the player is reasoning from, so an open stop takes the open rule's place.

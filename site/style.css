@@ -33,6 +33,15 @@
 
 html { background: var(--desk) }
 
+/* Whatever is pinned to the top, or scrolled to it, keeps below the warnings. */
+:root { --warning-height: 2rem; --warnings-room: 0px; scroll-padding-top: var(--warnings-room) }
+:root:has(#warnings > p) { --warnings-room: var(--warning-height) }
+:root:has(#warnings > p + p) { --warnings-room: calc(2 * var(--warning-height)) }
+
+@media screen {
+  dialog { top: var(--warnings-room); max-height: calc(100% - var(--warnings-room) - 2.25rem) }
+}
+
 /* Whatever is scrolled into view has to clear the open rule or stop, which is pinned to the bottom. */
 @media (width < 1180px) {
   html { scroll-padding-bottom: 11rem }

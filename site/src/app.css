@@ -1,4 +1,4 @@
-.desk { max-width: 98rem; margin: 0 auto; color: var(--ink); background: none }
+.desk { max-width: 98rem; margin: 0 auto; padding-top: var(--warnings-room); color: var(--ink); background: none }
 
 .masthead {
   display: flex;

@@ -7,6 +7,7 @@ import ./views/rule_book { RuleBook }
 import ./views/slips { Slips }
 import ./views/toolbar { Toolbar }
 import ./views/town { Town }
+import ./views/warnings { Warnings }
 
 // Start over never runs without asking first.
 claim before desk.start_over() { dialog.confirm returned true }
@@ -14,6 +15,7 @@ claim before desk.start_over() { dialog.confirm returned true }
 view Page() {
   <title>"{desk.docket.title()} · Through Nine Ministries"</title>
   <div class="desk light" on.keydown={keys.press(event)}>
+    <Warnings/>
     <header class="masthead">
       <img src="/seal.svg" alt=""/>
       <hgroup>

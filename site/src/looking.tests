@@ -21,10 +21,10 @@ const layers: List<Text> = [".masthead, .slips", ".editor", "dialog, [popover]"]
 
 // Each match is wholly on the screen, with nothing over it.
 pub fn Screen.expect_in_view(self, tab: BrowserTab, selector: Str) {
-  frames = boxes(tab, ".pile:has({selector})")
+  frames = boxes(tab, ".pile:has(:is({selector}))")
     + [BoundingBox { x: 0.0, y: 0.0, width: F64(@width), height: F64(@height) }]
 
-  holders = "{selector}, :has({selector})"
+  holders = "{selector}, :has(:is({selector}))"
   own_layer = layers.find_last_where(layer => tab.count(css(":is({layer}):is({holders})")) > 0)
   others = boxes(tab, ":is({layers[(own_layer else 0)..].join(", ")}):not({holders})")
   for box in tab.bounding_boxes(css(selector)) {

@@ -1,7 +1,6 @@
 // The player's work on every case, which is kept in the browser.
 import json { Json }
 import storage
-import widgets/toasts
 import ../rules/case_file { CaseFile }
 import ../rules/grade { Docket, Grade, cases_per_grade }
 import ../rules/setter { set_puzzle }
@@ -19,11 +18,15 @@ data Reading { text: Text?, archive: Archive = Archive {}, is_damaged: Bool = fa
 var saved = Reading.of(Storage.get(:local, files_key))
 var unsaved = Map<Docket, CaseFile>()
 
+// Undo, or another tab's save, can leave a file as it's saved already.
+pub live has_unsaved_work = @unsaved.any((docket, file) => file != @saved.file_for(docket))
+pub var warns_of_damage = false
+
 // The slot is only for writing, since it reads all of a text or none, and stops hearing other tabs
 // once a save has failed. It sets a damaged text aside before replacing it.
-live slot = storage.slot(files_key, Archive {})
+live slot = storage.slot(files_key, Archive {}, shows_notice: false)
 live other_tabs = storage.watch(files_key, on.outside_change: read_again())
-live bookmark = storage.slot("nine-ministries.last-case", "")
+live bookmark = storage.slot("nine-ministries.last-case", "", shows_notice: false)
 
 pub live last_docket = Docket.from_code(@bookmark.value)
 
@@ -85,10 +88,10 @@ fn read_again() {
 }
 
 fn report_damage() {
-  if @saved.is_damaged {
-    toasts.show("Some saved work couldn't be read.", kind: :warning, duration: 0s)
-  }
+  if @saved.is_damaged { @warns_of_damage = true }
 }
+
+pub fn dismiss_damage() { @warns_of_damage = false }
 
 fn Reading.of(take text: Text?) -> Reading {
   found = text else return Reading { text }

@@ -590,7 +590,7 @@ fn Meeting.write_over(self, damaged: Str) -> BrowserTab {
 }
 
 fn expect_set_aside(tab: BrowserTab, damaged: Str) {
-  expect tab.is_visible(damage_notice) and tab.count(css("[data-kind=warning]")) == 1
+  expect tab.is_visible(damage_notice) and tab.count(css("#warnings p")) == 1
   expect tab.stored(:local, aside_key) == damaged
   tab.reload()
   expect not tab.is_visible(damage_notice)

@@ -20,11 +20,11 @@
 }
 
 @media (width < 760px) and (height >= 700px) {
-  .slips { position: sticky; top: 0; z-index: 5; background: var(--desk) }
+  .slips { position: sticky; top: var(--warnings-room); z-index: 5; background: var(--desk) }
 }
 
 @media (760px <= width < 1180px) {
-  .slips { position: sticky; top: 0.5rem; max-height: calc(100dvh - 1rem) }
+  .slips { position: sticky; top: calc(var(--warnings-room) + 0.5rem); max-height: calc(100dvh - var(--warnings-room) - 1rem) }
 }
 
 .slip {
