@@ -1,7 +1,7 @@
 // What the player has just opened or asked for is in view.
-import test_tabs { BrowserTab, css }
+import test_tabs { BrowserTab, css, wait }
 import ./looking { Screen, phone, window }
-import ./playing { cell, postmark }
+import ./playing { all_but_one_rule, cell, cut_saved_text_short, send_test_letter, write_rules }
 
 with test_tabs
 
@@ -24,4 +24,97 @@ test "in a short window, a rule opens with its choices in view, from the book, a
   tab.visit("/?case=secretary-7")
   expect_opens_in_view(tab, screen, "#rule-etiquette-red", 8)
   expect tab.is_enabled("Send to Bells")
+}
+
+// The smallest screen that's promised for each layout: one column, one with the slips pinned, two
+// columns and three.
+fn smallest_screens() -> List<Screen> {
+  [phone(360, 640), phone(360, 700), phone(760, 640), window(1280, 551)]
+}
+
+// With this, the next move leaves the least room, as both warnings show.
+fn spoil_storage(tab: BrowserTab) {
+  cut_saved_text_short(tab)
+  tab.set_storage_full(true)
+}
+
+// Scrolls it as near to the bottom of the screen as it goes, where an open rule would cover it.
+fn click_low(tab: BrowserTab, screen: Screen, selector: Str) {
+  tab.press("escape")
+  tab.hover(css(selector))
+  box = tab.bounding_box(css(selector))
+  tab.scroll_by(css(selector), 0.0, box.y + box.height + 2.0 - F64(screen.height))
+  tab.click(css(selector))
+}
+
+fn expect_open_with(tab: BrowserTab, screen: Screen, selector: Str) {
+  screen.expect_in_view(tab, ".editor > *")
+  screen.expect_in_view(tab, selector)
+}
+
+test "wherever a rule or a stop is opened from, that and all its choices are in view" {
+  set_time_limit(2m)
+  screen = smallest_screens()[each(0..4)]
+  tab = screen.open("secretary-7")
+  spoil_storage(tab)
+
+  // The first move brings up a warning, which pushes the page down.
+  click_low(tab, screen, "#rule-etiquette-red")
+  tab.press("b")
+  expect_open_with(tab, screen, "#rule-etiquette-red")
+  send_test_letter(tab, "Er", :ink)
+  for opener in [
+    "#rule-ink-green",
+    "#rule-anchors-red",
+    "#stop-1-1",
+    "#stop-10-1",
+    "#stop-4-2",
+    "#ministry-ink",
+    "#ministry-anchors",
+    "#trail .postmark",
+  ] {
+    click_low(tab, screen, opener)
+    expect_open_with(tab, screen, opener)
+  }
+}
+
+test "each rule that the arrows reach is in view with its choices" {
+  set_time_limit(2m)
+  screen = smallest_screens()[each(0..4)]
+  tab = screen.open("secretary-7")
+  spoil_storage(tab)
+  tab.press("?")
+  tab.click(cell("Ar"))
+  for key in ["down", "up"] {
+    for _ in 0..8 {
+      tab.press(key)
+      screen.expect_in_view(tab, ".rule:focus")
+    }
+
+    screen.expect_in_view(tab, ".editor > *")
+  }
+}
+
+test "a memo is in view with the rule that it opens, and so is the certificate" {
+  set_time_limit(2m)
+  screen = smallest_screens()[each(0..4)]
+  tab = screen.open("junior-1")
+  spoil_storage(tab)
+  for _ in 0..2 { tab.press("?") }
+  expect_open_with(tab, screen, "#memo > *")
+  write_rules(tab, "Ar>Bb Ab>Bb")
+  tab.press("?")
+  expect tab.is_visible("Erase it")
+  expect_open_with(tab, screen, "#memo > *")
+  write_rules(tab, "{all_but_one_rule.replace("Ar>Bb Ab>Db", "Ab>D.")} Ib>Hr")
+  screen.expect_in_view(tab, "#certificate")
+}
+
+test "a toast doesn't cover the open rule" {
+  screen = smallest_screens()[each(0..4)]
+  tab = screen.open("junior-1")
+  click_low(tab, screen, "#rule-anchors-red")
+  tab.press("i")
+  expect tab.is_visible("No tube runs from Anchors to Ink.")
+  expect_open_with(tab, screen, "#rule-anchors-red")
 }

@@ -66,6 +66,10 @@ pub fn send_test_letter(tab: BrowserTab, from: Str, to: Office) {
   tab.click("Send a test letter")
 }
 
+pub fn cut_saved_text_short(tab: BrowserTab) {
+  tab.store(:local, "nine-ministries.files", `{"files":{"junior-1":{"entr`)
+}
+
 fn label_of(tab: BrowserTab, selector: Str) -> Text {
   tab.attribute(css(selector), "aria-label") else panic("{selector} has no label")
 }

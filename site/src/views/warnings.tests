@@ -1,6 +1,6 @@
 import test_tabs { BrowserTab, css, open_tab }
 import ../looking { Screen, phone, window }
-import ../playing { all_but_one_rule, cell, damage_notice, postmark, unsaved_warning, write_rules }
+import ../playing { all_but_one_rule, cell, cut_saved_text_short, damage_notice, postmark, unsaved_warning, write_rules }
 
 with test_tabs
 
@@ -52,10 +52,6 @@ test "the warning goes when the work is saved, and comes back at the next failur
   tab.reload()
   expect not tab.is_visible(unsaved_warning)
   expect tab.texts(css("#written")) == ["2 of 14 rules written"]
-}
-
-fn cut_saved_text_short(tab: BrowserTab) {
-  tab.store(:local, "nine-ministries.files", `{"files":{"junior-1":{"entr`)
 }
 
 test "on a phone, the notice about damage leaves a rule's choices and a stop's in view" {
