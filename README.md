@@ -19,6 +19,12 @@ A screen reader tells evidence from guesses. A stop on a slip says which of its 
 
 A closed case says how many hints it took. A hint isn't counted if the case's rules are exactly what they were at its last counted hint, even after a reload or in another tab. For a hint about notes, the notes have to be what they were too. Once a case has been closed, its count never changes. An uncounted hint is still given in full.
 
+## What stays in view
+
+On a phone 360 by 640, in a window 1,280 by 551, and on anything larger, what you've just opened or asked for is in view and uncovered.
+
+- **A rule or a stop** opens with all of its choices in view, and so is the cell, stop or ministry that you chose. If a hint opened the rule, that's its memo. Passing messages go at the top of the screen, clear of the choices.
+
 ## A hint about one slip
 
 Each slip that has no stamp has a hint button beside Test. It points to the step that Hint would rank easiest among that slip's steps, in the usual memo. There's one memo at a time, so it replaces any other, but if its slip already has a memo about a step, it does what Tell me does. It changes no rule and no note.

@@ -34,7 +34,7 @@
 html { background: var(--desk) }
 
 /* Whatever is pinned to the top, or scrolled to it, keeps below the warnings. */
-:root { --warning-height: 2rem; --warnings-room: 0px; scroll-padding-top: var(--warnings-room) }
+:root { --warning-height: 2rem; --warnings-room: 0px; scroll-padding-top: calc(var(--warnings-room) + 0.25rem) }
 :root:has(#warnings > p) { --warnings-room: var(--warning-height) }
 :root:has(#warnings > p + p) { --warnings-room: calc(2 * var(--warning-height)) }
 
@@ -43,14 +43,17 @@ html { background: var(--desk) }
 }
 
 /* Whatever is scrolled into view has to clear the open rule or stop, which is pinned to the bottom. */
+html { --editor-room: 0.5rem }
+html:has(.editor) { --editor-room: 10.5rem }
+html:has(#open-stop) { --editor-room: 12rem }
+
 @media (width < 1180px) {
-  html { scroll-padding-bottom: 11rem }
+  html { scroll-padding-bottom: var(--editor-room) }
 }
 
-/* It also has to clear the slips, which are pinned to the top, and grow with notes, a memo or a dispute. */
+/* It also has to clear the slips, where they're pinned to the top. */
 @media (width < 760px) and (height >= 700px) {
-  #map { scroll-margin-top: 11rem }
-  .slips ~ * :is(a, button, select, [tabindex]), .slips ~ * #memo { scroll-margin-top: 19rem }
+  .slips ~ * :is(a, button, select, [tabindex], #map, #memo) { scroll-margin-top: var(--slips-height) }
 }
 
 body {
@@ -82,6 +85,9 @@ body {
   h2 { margin: 0; font-size: 1.15rem; font-variant: small-caps; letter-spacing: 0.06em }
   p { margin: 0; font-style: italic }
 }
+
+/* The bottom of the screen is for the open rule, and a test letter's report. */
+.toasts { --toasts-inset: var(--warnings-room) auto auto 0.6rem; width: fit-content; max-width: calc(100vw - 1.2rem) }
 
 dialog {
   color: var(--ink);
@@ -165,4 +171,9 @@ dialog {
 /* Until there's room for the map beside the book, the open rule stays in view as the page scrolls. */
 @media (760px <= width < 1180px) {
   .editor { position: fixed; inset: auto 1.25rem 0.6rem calc(50% + 0.5rem); z-index: 10; box-shadow: 0 0 18px #000a }
+}
+
+/* With three columns it follows the book, but goes no lower than the bottom of the window. */
+@media (width >= 1180px) {
+  .editor { position: sticky; bottom: -0.5rem; z-index: 10 }
 }

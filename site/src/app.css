@@ -23,11 +23,11 @@ main { display: grid; gap: 1.25rem; padding: 0 1.25rem 1.25rem }
   .masthead { margin-inline: 0.6rem }
   .masthead h1 { font-size: 1.4rem }
   .desk { background: var(--desk) }
-  main { padding: 0 0.6rem 11rem }
+  main { padding: 0 0.6rem 12rem }
 }
 
 @media (760px <= width < 1180px) {
-  main { grid-template-columns: repeat(2, minmax(0, 1fr)); grid-template-rows: auto 1fr; gap: 1rem; padding-bottom: 11rem }
+  main { grid-template-columns: repeat(2, minmax(0, 1fr)); grid-template-rows: auto 1fr; gap: 1rem; padding-bottom: 12rem }
   main > :global(:first-child) { grid-row: span 2 }
 }
 
@@ -41,6 +41,7 @@ main { display: grid; gap: 1.25rem; padding: 0 1.25rem 1.25rem }
     grid-auto-rows: max-content;
     padding: 0 0.65rem 1rem;
     overflow: hidden auto;
+    scroll-padding-block: 0.25rem;
     scrollbar-color: var(--brass-dark) #0000;
     scrollbar-width: thin;
   }

@@ -19,12 +19,15 @@ live requested = Docket.from_code(router.query("case") else "")
 pub live docket = @requested else archive.last_docket else first_docket
 pub live file = archive.file_for(@docket)
 
-// What's open for writing. A rule may have been opened from a stop on a slip.
-type Opened = nothing | rule(Stop, from: Place?) | notes(Place)
+// Where a rule was opened from. The trail is a test letter's.
+pub type Origin = book | slip(Place) | map | trail(number: Int) | memo
+
+// What's open for writing.
+type Opened = nothing | rule(Stop, from: Origin) | notes(Place)
 
 var opened = Opened.nothing
 pub live selected: Stop? = if @opened is :rule(stop, _) { stop } else { none }
-pub live selected_from: Place? = if @opened is :rule(_, from) { from } else { none }
+pub live selected_from: Place? = if @opened is :rule(_, :slip(place)) { place } else { none }
 pub live open_place: Place? = if @opened is :notes(place) { place } else { none }
 
 // The part of a file that Undo covers.
@@ -83,14 +86,27 @@ pub fn address_of(wanted: Docket) -> Href { "?case={wanted.code()}" }
 
 pub fn is_printed(stop: Stop) -> Bool { not @puzzle.printed.rule(stop).is_blank() }
 
-pub fn select(stop: Stop, from: Place? = none) { @opened = :rule(stop, from) }
+pub fn select(stop: Stop, from: Origin) {
+  @opened = :rule(stop, from)
+  show_chosen()
+}
 
-// Opens the stop's notes, gives it the focus, and brings both it and its choices into view.
+// Opens the stop's notes, and gives it the focus.
 pub fn go_to(place: Place) {
   @opened = :notes(place)
   Window.focus(id_of(place))
-  Window.scroll_into_view("open-stop")
-  Window.scroll_into_view(id_of(place))
+  show_chosen()
+}
+
+// The choices are pinned, so they're always in view, but they may have covered what was chosen.
+fn show_chosen() {
+  match @opened {
+    :rule(stop, :book) => Window.scroll_into_view(cell_id(stop))
+    :rule(_, :slip(place)) | :notes(place) => Window.scroll_into_view(id_of(place))
+    :rule(stop, :map) => Window.scroll_into_view("ministry-{stop.office.name}")
+    :rule(_, :trail(number)) => Window.scroll_into_view("trail-{number}")
+    :rule(_, :memo) | :nothing => {}
+  }
 }
 
 // Closes the stop, and hands the focus back to it from its choices.
@@ -101,15 +117,17 @@ pub fn leave(place: Place) {
 
 pub fn id_of(place: Place) -> HtmlName { "stop-{place.slip + 1}-{place.position + 1}" }
 
+pub fn cell_id(stop: Stop) -> HtmlName { "rule-{stop.office.name}-{stop.seal.name}" }
+
 pub fn close() { @opened = :nothing }
 
 // Opens the office's first unfinished rule, or its next rule if one is open already.
 pub fn select_in(office: Office) {
   if @selected is some(stop) and stop.office == office {
-    select(Stop { office, seal: Seal.all[(Int(stop.seal) + 1) % @book.seal_count] })
+    select(Stop { office, seal: Seal.all[(Int(stop.seal) + 1) % @book.seal_count] }, :map)
   } else {
     unfinished = @book.unfinished().first_where(stop => stop.office == office)
-    select(unfinished else Stop { office, seal: :red })
+    select(unfinished else Stop { office, seal: :red }, :map)
   }
 }
 
@@ -133,6 +151,7 @@ pub fn undo() { revise(draft => @history.undo(edit draft)) }
 pub fn redo() { revise(draft => @history.redo(edit draft)) }
 
 fn revise(make_change: fn(edit Writing)) {
+  was_saved = not archive.has_unsaved_work
   archive.change(@docket, newest => {
     forget_stale_history()
     var draft = copy @writing
@@ -146,8 +165,12 @@ fn revise(make_change: fn(edit Writing)) {
       newest.close()
       close()
       Window.focus("certificate")
+      Window.scroll_into_view("certificate")
     }
   })
+
+  // The warning takes some of the screen.
+  if was_saved and archive.has_unsaved_work { show_chosen() }
 }
 
 pub fn write_office(office: Office?) {

@@ -50,9 +50,9 @@ fn spell_out() {
 }
 
 fn show() {
-  if @hint is some(:mistake(stop)) { desk.select(stop) }
+  if @hint is some(:mistake(stop)) { desk.select(stop, :memo) }
   if @hint is some(:wrong_note(place)) { desk.go_to(place) }
-  if @hint is some(:lead(lead)) and @is_spelled_out { desk.select(lead.finding.stop) }
+  if @hint is some(:lead(lead)) and @is_spelled_out { desk.select(lead.finding.stop, :memo) }
   Window.scroll_into_view("memo")
 }
 

@@ -93,8 +93,8 @@ fn move_in_book(stop: Stop, direction: Move) {
   last = Cell { line: Office.all.size - 1, column: desk.book.seal_count - 1 }
   cell = Cell { line: Int(stop.office), column: Int(stop.seal) }.after(direction, last, 1)
   target = Stop { office: Office.all[cell.line], seal: Seal.all[cell.column] }
-  desk.select(target)
-  Window.focus("rule-{target.office.name}-{target.seal.name}")
+  Window.focus(desk.cell_id(target))
+  desk.select(target, :book)
 }
 
 // Going to a shorter slip can land on its last stop.

@@ -15,7 +15,7 @@ pub view Postmark(number: Int, layers: Layers, place: Place? = none, is_tab_stop
   live is_open = place is not none and place == desk.open_place
 
   <button
-    id={place.map(it => desk.id_of(it))}
+    id={if place is some(here) { desk.id_of(here) } else { "trail-{number}" }}
     class="postmark plain"
     class.selected={@whole is not none and @whole == desk.selected}
     aria-current={if @is_open { "true" }}
@@ -24,7 +24,7 @@ pub view Postmark(number: Int, layers: Layers, place: Place? = none, is_tab_stop
     on.keydown={if place is some(here) { keys.press_at(here, event) }}
     on.click={
       if @whole is some(stop) {
-        desk.select(stop, from: place)
+        desk.select(stop, if place is some(here) { :slip(here) } else { :trail(number) })
       } else if place is some(here) {
         desk.go_to(here)
       }

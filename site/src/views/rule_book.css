@@ -43,6 +43,13 @@ th:first-child .heading { justify-content: start; color: var(--ink-soft); font-s
 .roomy .rule { justify-content: space-between; padding: 0 0.45rem; font-size: 1rem }
 .roomy .rule.printed { font-size: 0.88rem; letter-spacing: -0.03em }
 
+/* The open rule may be stuck over the end of this column. In a grid it couldn't leave its own row. */
+@media (width >= 1180px) {
+  .panel { display: flex; flex-direction: column }
+  .panel > :global(*) { flex: none }
+  .rule, .panel > :global(#memo) { scroll-margin-bottom: var(--editor-room) }
+}
+
 @media (width < 420px) {
   .book:not(.roomy) { --wax-size: 1.2rem; padding-inline: 0.5rem 0.3rem }
   .book :global(thead th:first-child) { width: 4.6rem }

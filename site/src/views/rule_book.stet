@@ -57,13 +57,13 @@ view RuleCell(stop: Stop) {
   live rule = desk.book.rule(stop)
 
   <button
-    id="rule-{stop.office.name}-{stop.seal.name}"
+    id={desk.cell_id(stop)}
     class="rule plain"
     class.printed={desk.is_printed(stop)}
     aria-label={describe_rule(stop, @rule, desk.is_printed(stop))}
     aria-pressed={desk.selected == stop}
     tabindex={if stop == (desk.selected else first_cell) { 0 } else { -1 }}
-    on.click={desk.select(stop)}
+    on.click={desk.select(stop, :book)}
   >
     if not @rule.is_blank() {
       <span class="destination">
