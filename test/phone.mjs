@@ -114,8 +114,44 @@ async function closeCaseAndGoOn(width, height) {
   assert.equal(await phone.run(() => location.search), "?case=junior-2")
 }
 
+// Each animation, as it starts, is stepped through from end to end, and must never widen the page.
+async function checkAnimations(width, height) {
+  const phone = await openPhone(width, height)
+  const presses = solution.split(" ").flatMap(rule => {
+    const [cell, office, seal] = rule.split(/[>,]/)
+    return [`#rule-${cell}`, `[aria-label="Send to ${office}"]`, `[aria-label="Reseal in ${seal}"]`]
+  })
+
+  presses.push("#rule-clocks-red", `[aria-label="Send a test letter"]`, "#help", "dialog header button", "#docket")
+  const frames = await phone.run(async selectors => {
+    const seen = []
+    for (const selector of selectors) {
+      document.querySelector(selector).click()
+      await new Promise(requestAnimationFrame)
+      const animations = document.getAnimations()
+      const names = animations.flatMap(it => it.animationName ?? [])
+      for (let tenths = 0; tenths <= 10; tenths++) {
+        for (const it of animations) it.currentTime = (it.effect.getComputedTiming().endTime * tenths) / 10
+        seen.push({ names, pageWidth: document.documentElement.scrollWidth })
+      }
+    }
+
+    return seen
+  }, presses)
+
+  await phone.waitFor("#certificate")
+  assert.ok(frames.some(frame => frame.names.includes("thump")), "no stamp was animated")
+  for (const { names, pageWidth } of frames) {
+    assert.equal(pageWidth, width, `the page widens during ${[...new Set(names)].join(" and ")}`)
+  }
+}
+
 try {
   await once(server, "listening")
+  for (const [width, height] of [[320, 480], [360, 640], [412, 783], [760, 1000], [844, 390], [1180, 820]]) {
+    await checkAnimations(width, height)
+  }
+
   await closeCaseAndGoOn(390, 760)
   await closeCaseAndGoOn(360, 640)
 } finally {
