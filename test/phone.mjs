@@ -152,8 +152,7 @@ try {
     await checkAnimations(width, height)
   }
 
-  await closeCaseAndGoOn(390, 760)
-  await closeCaseAndGoOn(360, 640)
+  await Promise.all([closeCaseAndGoOn(390, 760), closeCaseAndGoOn(360, 640)])
 } finally {
   server.close()
   await Promise.all([once(chromium, "exit"), call("Browser.close")])
