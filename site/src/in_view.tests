@@ -1,5 +1,5 @@
 // What the player has just opened or asked for is in view.
-import test_tabs { BrowserTab, css, wait }
+import test_tabs { BrowserTab, becomes_true, css, wait }
 import ./looking { Screen, phone, window }
 import ./playing { all_but_one_rule, cell, cut_saved_text_short, send_test_letter, write_rules }
 
@@ -117,4 +117,24 @@ test "a toast doesn't cover the open rule" {
   tab.press("i")
   expect tab.is_visible("No tube runs from Anchors to Ink.")
   expect_open_with(tab, screen, "#rule-anchors-red")
+}
+
+fn expect_report(tab: BrowserTab, screen: Screen, words: Str) {
+  expect becomes_true(10s, () => tab.texts(css("#fate")) == [words])
+  screen.expect_in_view(tab, "#fate")
+}
+
+test "on a short screen, the report says why a slip's letter was held" {
+  screen = each(window(1366, 657), window(1280, 551), phone(390, 760), phone(844, 390))
+  tab = screen.open("junior-1")
+  tab.click("Test the letter on slip 1")
+  expect_report(tab, screen, "Held at Anchors under red. Write that rule, and it will carry on.")
+}
+
+test "the report is still in view when a letter is held after several hops" {
+  screen = window(1366, 657)
+  tab = screen.open("junior-1")
+  write_rules(tab, all_but_one_rule)
+  tab.click("Test the letter on slip 3")
+  expect_report(tab, screen, "Held at Ink under blue. Write that rule, and it will carry on.")
 }
