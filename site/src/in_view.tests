@@ -138,3 +138,54 @@ test "the report is still in view when a letter is held after several hops" {
   tab.click("Test the letter on slip 3")
   expect_report(tab, screen, "Held at Ink under blue. Write that rule, and it will carry on.")
 }
+
+// In secretary-7, these take a letter from Anchors under red over two rows of the trail.
+const long_way = "Ar>Br Br>Ay Ay>By By>Ag Ag>Bg Bg>Cg Cg>Bb Bb>Cr Cr>Fr Fr>Eg"
+
+// Either all of the map shows, or the report is about as low as it can be.
+fn expect_report_and_map(tab: BrowserTab, screen: Screen) {
+  screen.expect_in_view(tab, ".report")
+  is_covered_below = screen.width < 1180 and tab.count(css(".editor")) == 1
+  floor = if is_covered_below { tab.bounding_box(css(".editor")).y } else { F64(screen.height) }
+  report = tab.bounding_box(css(".report"))
+  if floor - (report.y + report.height) > 32.0 { screen.expect_in_view(tab, "#map") }
+}
+
+test "after either Test button, the report is in view at every hop, with as much of the map as fits" {
+  set_time_limit(2m)
+  screen = (smallest_screens() + [phone(844, 390), phone(430, 1000)])[each(0..6)]
+  tab = screen.open("secretary-7")
+  if screen.height > 390 { spoil_storage(tab) }
+  write_rules(tab, long_way)
+  send_test_letter(tab, "Ar", :ink)
+  for _ in 0..12 {
+    expect_report_and_map(tab, screen)
+    wait(700ms)
+  }
+
+  expect_report(
+    tab,
+    screen,
+    "Held at Etiquette under green. Write that rule, and it will carry on.",
+  )
+
+  // A stop's choices are taller than a rule's.
+  tab.click(css("#stop-1-2"))
+  for has_choices in [true, false] {
+    if not has_choices { tab.click("Close the stop") }
+    tab.click("Test the letter on slip 1")
+    expect_report_and_map(tab, screen)
+    wait(10s)
+    expect_report_and_map(tab, screen)
+  }
+}
+
+test "a letter on its way doesn't pull back a player who has scrolled away" {
+  screen = phone(360, 640)
+  tab = screen.open("secretary-7")
+  write_rules(tab, long_way)
+  send_test_letter(tab, "Ar", :ink)
+  tab.scroll_by(css("#trail"), 0.0, -2000.0)
+  wait(10s)
+  screen.expect_in_view(tab, ".masthead h1")
+}
