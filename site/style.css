@@ -53,7 +53,7 @@ html:has(#open-stop) { --editor-room: 12rem }
 
 /* It also has to clear the slips, where they're pinned to the top. */
 @media (width < 760px) and (height >= 700px) {
-  .slips ~ * :is(a, button, select, [tabindex], #map, #memo) { scroll-margin-top: var(--slips-height) }
+  .slips ~ * :is(a, button, select, [tabindex], #map, #report, #memo) { scroll-margin-top: var(--slips-height) }
 }
 
 body {

@@ -144,10 +144,10 @@ const long_way = "Ar>Br Br>Ay Ay>By By>Ag Ag>Bg Bg>Cg Cg>Bb Bb>Cr Cr>Fr Fr>Eg"
 
 // Either all of the map shows, or the report is about as low as it can be.
 fn expect_report_and_map(tab: BrowserTab, screen: Screen) {
-  screen.expect_in_view(tab, ".report")
+  screen.expect_in_view(tab, "#report")
   is_covered_below = screen.width < 1180 and tab.count(css(".editor")) == 1
   floor = if is_covered_below { tab.bounding_box(css(".editor")).y } else { F64(screen.height) }
-  report = tab.bounding_box(css(".report"))
+  report = tab.bounding_box(css("#report"))
   if floor - (report.y + report.height) > 32.0 { screen.expect_in_view(tab, "#map") }
 }
 

@@ -17,7 +17,8 @@ pub var position = 0
 // How the journey ended, once the letter has gone far enough to tell.
 pub var fate: Fate? = none
 
-live journey = @letter.map(posted => send(desk.book, posted))
+// The whole way, including the part that the letter has yet to go.
+pub live journey = @letter.map(posted => send(desk.book, posted))
 
 // The stops that the letter has been passed on from.
 pub live rules_used: List<Stop> = if @fate is some(:circling(_)) {
@@ -30,6 +31,10 @@ pub fn dispatch(posted: Letter) {
   recall()
   @letter = posted
   @postings += 1
+
+  // If they don't both fit, the map gives way.
+  Window.scroll_into_view("map")
+  Window.scroll_into_view("report")
 }
 
 pub fn recall() {

@@ -52,10 +52,7 @@ view SlipCard(number: Int, slip: Slip, workings: Workings, supposition: Supposit
       <button
         class="ghost small"
         aria-label="Test the letter on slip {number}"
-        on.click={
-          post.dispatch(slip.letter)
-          Window.scroll_into_view("map")
-        }
+        on.click={post.dispatch(slip.letter)}
       >
         <Icon name={icons.send}/>
         <span class="wide-only">"Test"</span>

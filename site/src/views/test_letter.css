@@ -5,8 +5,9 @@ label { gap: 0.1rem; min-width: 0; color: var(--ink-soft); font-size: 0.88rem; f
 select { min-width: 0; padding-inline: 0.4rem 1.6rem; background-color: #fffdf5; font-style: normal }
 form button { align-self: end; padding-inline: 0.6rem }
 
-#trail { display: grid; grid-template-columns: repeat(auto-fill, minmax(2.3rem, 1fr)); gap: 0.3rem }
+#trail { display: grid; grid-template-columns: repeat(auto-fill, minmax(2.3rem, 1fr)); grid-auto-rows: 1fr; gap: 0.3rem }
 
-.report { display: flex; align-items: center; gap: 0.5rem }
-#fate { flex: 1; margin: 0; line-height: 1.25 }
+#report { display: grid; grid-template-columns: minmax(0, 1fr) auto; align-items: center; gap: 0.5rem }
+#report::before { content: attr(data-ending); visibility: hidden }
+#report::before, #fate { grid-area: 1 / 1; margin: 0; line-height: 1.25 }
 .caption { margin: 0; color: var(--ink-soft); font-style: italic; line-height: 1.25 }

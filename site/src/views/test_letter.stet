@@ -56,13 +56,17 @@ view OfficeField(label: Str, edit office: Office) {
   </label>
 }
 
+// This has room for the whole journey from the start, so the report stays where Test scrolled it to.
 view Tracking(letter: Letter) {
+  way = post.journey else return
+
   <div id="trail">
     for position, stop in post.trail key position {
       <Postmark number={position + 1} layers={Layers.of(Mark.of(stop))}/>
     }
+    for _ in post.trail.size..way.stops.size { <span></span> }
   </div>
-  <div class="report">
+  <div id="report" data-ending={describe_fate(way.fate, way.stops)}>
     <p id="fate" role="status">
       if post.fate is some(fate) {
         {describe_fate(fate, post.trail)}
