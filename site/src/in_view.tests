@@ -189,3 +189,29 @@ test "a letter on its way doesn't pull back a player who has scrolled away" {
   wait(10s)
   screen.expect_in_view(tab, ".masthead h1")
 }
+
+fn expect_arrow_opens(tab: BrowserTab, screen: Screen, key: Str, slip: Int, stop: Int) {
+  tab.press(key)
+  expect tab.is_focused(css("#stop-{slip}-{stop}"))
+  screen.expect_in_view(tab, "#stop-{slip}-{stop}")
+}
+
+test "in a narrow window, Down brings the next slip's stop into view" {
+  screen = window(390, 760)
+  tab = screen.open("junior-1")
+  for _ in 0..10 {
+    if tab.count(css(".postmark:focus")) == 0 { tab.press("tab") }
+  }
+
+  tab.press("left")
+  expect_arrow_opens(tab, screen, "down", 2, 1)
+}
+
+test "the first stop of each of ten slips comes into view, going down and going up" {
+  set_time_limit(2m)
+  screen = window(500, 760)
+  tab = screen.open("secretary-7")
+  tab.press_in(css("#stop-1-2"), "left")
+  for slip in 2..=10 { expect_arrow_opens(tab, screen, "down", slip, 1) }
+  for slip in reverse 1..=9 { expect_arrow_opens(tab, screen, "up", slip, 1) }
+}
