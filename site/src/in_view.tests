@@ -1,4 +1,5 @@
 // What the player has just opened or asked for is in view.
+import random
 import test_tabs { BrowserTab, becomes_true, css, wait }
 import ./looking { Screen, phone, window }
 import ./playing { all_but_one_rule, cell, cut_saved_text_short, send_test_letter, write_rules }
@@ -214,4 +215,34 @@ test "the first stop of each of ten slips comes into view, going down and going 
   tab.press_in(css("#stop-1-2"), "left")
   for slip in 2..=10 { expect_arrow_opens(tab, screen, "down", slip, 1) }
   for slip in reverse 1..=9 { expect_arrow_opens(tab, screen, "up", slip, 1) }
+}
+
+// The pile snaps to a slip, and which one it picks depends on how many fit across the screen.
+test "every stop that a random walk of the arrows opens is in view, at any width" {
+  set_time_limit(2m)
+  (width, height) =
+    each((360, 640), (430, 700), (560, 640), (680, 700), (759, 640), (900, 640), (1280, 551))
+  screen = window(width, height)
+  tab = screen.open("secretary-7")
+  tab.click(css("#stop-1-2"))
+  var rng = random.new(width)
+  for _ in 0..12 {
+    along = ["Control+left", "Control+right", "left"][rng.below(3)]
+    for key in [along, if rng.below(3) == 0 { "up" } else { "down" }] {
+      tab.press(key)
+      screen.expect_in_view(tab, ".postmark:focus")
+    }
+  }
+}
+
+test "a slip's memo comes into view from the far end of the pile, at any width" {
+  set_time_limit(2m)
+  screen = window(each(360, 560, 759), 700)
+  tab = screen.open("secretary-7")
+  for (slip, other_end) in [(2, 10), (9, 1)] {
+    tab.click("Hint for slip {slip}")
+    tab.click(css("#stop-{other_end}-1"))
+    tab.press("?")
+    screen.expect_in_view(tab, "#memo > *")
+  }
 }
