@@ -102,11 +102,17 @@ pub fn go_to(place: Place) {
 fn show_chosen() {
   match @opened {
     :rule(stop, :book) => Window.scroll_into_view(cell_id(stop))
-    :rule(_, :slip(place)) | :notes(place) => Window.scroll_into_view(id_of(place))
+    :rule(_, :slip(place)) | :notes(place) => show_on_slip(place.slip, id_of(place))
     :rule(stop, :map) => Window.scroll_into_view("ministry-{stop.office.name}")
     :rule(_, :trail(number)) => Window.scroll_into_view("trail-{number}")
     :rule(_, :memo) | :nothing => {}
   }
+}
+
+// A pile that goes sideways snaps back from a short scroll, so it's turned to the slip first.
+pub fn show_on_slip(slip: Int, id: Str) {
+  Window.scroll_into_view("slip-{slip + 1}")
+  Window.scroll_into_view(id)
 }
 
 // Closes the stop, and hands the focus back to it from its choices.

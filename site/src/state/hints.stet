@@ -50,10 +50,21 @@ fn spell_out() {
 }
 
 fn show() {
-  if @hint is some(:mistake(stop)) { desk.select(stop, :memo) }
-  if @hint is some(:wrong_note(place)) { desk.go_to(place) }
-  if @hint is some(:lead(lead)) and @is_spelled_out { desk.select(lead.finding.stop, :memo) }
-  Window.scroll_into_view("memo")
+  match @hint else return {
+    :mistake(stop) => {
+      desk.select(stop, :memo)
+      Window.scroll_into_view("memo")
+    }
+    :wrong_note(place) => {
+      desk.go_to(place)
+      desk.show_on_slip(place.slip, "memo")
+    }
+    :lead(lead) => {
+      if @is_spelled_out { desk.select(lead.finding.stop, :memo) }
+      desk.show_on_slip(lead.slip, "memo")
+    }
+    :no_lead(slip) => desk.show_on_slip(slip, "memo")
+  }
 }
 
 pub fn follow() {

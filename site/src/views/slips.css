@@ -16,7 +16,8 @@
     scroll-snap-type: x mandatory;
   }
 
-  .slip { scroll-snap-align: center }
+  /* With its margins a slip is nearly as wide as the pile, so scrolling it into view centers it. */
+  .slip { scroll-snap-align: center; scroll-margin-inline: max(0px, 50vw - 14rem) }
 }
 
 @media (width < 760px) and (height >= 700px) {
