@@ -120,6 +120,31 @@ test "a toast doesn't cover the open rule" {
   expect_open_with(tab, screen, "#rule-anchors-red")
 }
 
+// Opens Anchors under red, and scrolls until its cell is this far down the screen.
+fn open_first_rule_at(tab: BrowserTab, top: F64) {
+  tab.click(cell("Ar"))
+  tab.scroll_by(cell("Ar"), 0.0, tab.bounding_box(cell("Ar")).y - top)
+}
+
+test "in a short, narrow window, the arrows don't take the open rule under a toast" {
+  screen = window(360, 640)
+  tab = screen.open("junior-1")
+  open_first_rule_at(tab, 10.0)
+  for key in ["down", "down", "a", "up", "up"] { tab.press(key) }
+  expect tab.is_visible("No tube runs from Clocks to Anchors.")
+  expect_open_with(tab, screen, "#rule-anchors-red")
+}
+
+test "a dispute that makes the pinned slips taller doesn't hide the open rule's cell" {
+  screen = window(390, 760)
+  tab = screen.open("junior-1")
+  open_first_rule_at(tab, tab.bounding_box(css(".slips")).height + 5.0)
+  tab.press("d")
+  wait(1s)
+  expect tab.is_visible("Disputed")
+  expect_open_with(tab, screen, "#rule-anchors-red")
+}
+
 fn expect_report(tab: BrowserTab, screen: Screen, words: Str) {
   expect becomes_true(10s, () => tab.texts(css("#fate")) == [words])
   screen.expect_in_view(tab, "#fate")
