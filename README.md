@@ -50,7 +50,9 @@ Notes never change a rule, a pencil mark, a stamp, a test letter, or whether the
 
 ## Saved work
 
-If a move can't be saved, the tab keeps it, and a bar across the top of the screen says "Your changes couldn't be saved on this device." The bar can't be dismissed. It stays through scrolling, dialogs and other cases, and goes when the tab has nothing left to save. A screen reader is told when it appears. The page makes room for it, so it covers nothing. Once there's room, that tab's next move saves all of its work, and keeps what other tabs saved meanwhile. If another tab has saved different rules for the same case, those replace the unsaved ones. The same goes for notes, which are judged apart from the rules. A closed stamp from either tab is kept, with the count that it was given for. Otherwise the two tabs' hints add up, and one that both have just asked for counts once.
+If a move can't be saved, the tab keeps it, and a bar across the top of the screen says "Your changes couldn't be saved on this device." The bar can't be dismissed. It stays through scrolling, dialogs and other cases, and goes when the tab has nothing left to save. A screen reader is told when it appears. The page moves down for it, so it covers nothing.
+
+Once there's room in storage, that tab's next move saves all of its work, and keeps what other tabs saved meanwhile. If another tab has saved different rules for the same case, those replace the unsaved ones. The same goes for notes, which are judged apart from the rules. A closed stamp from either tab is kept, with the count that it was given for. Otherwise the two tabs' hints add up, and one that both have just asked for counts once.
 
 A case whose saved record can't be read opens as new, and the others are untouched. They all open as new only if the saved text can't be read as a whole. A tab that's already open shows the same, apart from any case that it has unsaved work on. Either way another such bar says "Some saved work couldn't be read.", until that's dismissed. The damaged text is set aside before a save replaces it, under `nine-ministries.files.unread`, or `.unread.2` and so on if that's taken. If there's no room for that, the save fails. An entry that can be read but breaks the rules is left out quietly. So is all of a stop's note, if there's no such stop, or it lists a recorded half or a seal that isn't in use.
 
@@ -118,6 +120,7 @@ The setter isn't proved. Its work is checked each time that a case is opened, an
 - That a damaged record costs no other case its work, and is reported and set aside. Nineteen kinds of damage are tried, and five ways for a tab to come upon it.
 - That a repeated hint is still free after a reload or in another tab, and that Undo and Start over leave a closed case's count alone.
 - That what a screen reader calls pencil is what's drawn in pencil, for a random book in one case of each grade.
+- That a warning, an open rule or stop, a memo, a report and the certificate are in view and uncovered. Each is tried in Chromium, on the smallest screen of each layout and some others. A script, test/phone.mjs, emulates a phone to check that no animation widens the page, and that one tap goes on to the next case. No real phone or screen reader has been tried.
 - All else that the page draws and does: its other words, the map, the test letter's travels, the keys, saving, two tabs at once, and fitting a phone.
 
 To check it all, run `stet prove --thorough` and `stet test --thorough --scripts`.
@@ -125,7 +128,7 @@ To check it all, run `stet prove --thorough` and `stet test --thorough --scripts
 ## The code
 
 - site/src/rules has the game, with no state or views. Read town, mark, book, journey and slip first. Then deduction reasons about slips, puzzle certifies a case, and setter invents one. Notes are in note, and what follows from them is in supposing. The player's work on a case, and how its hints are counted, is in case_file.
-- site/src/state has the open case, the saved work, the test letter, hints and keys.
+- site/src/state has the open case, the saved work, the test letter, hints, keys and the slips' measured height.
 - site/src/views has what's drawn, each with its styles and its page tests.
 
 A case is generated from its number, and saved work refers to it by that number. So a change to the setter, the deductions or the grades changes the cases under people's work. The fingerprints in setter.tests fail if any case changes.

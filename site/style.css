@@ -89,6 +89,11 @@ body {
 /* The bottom of the screen is for the open rule, and a test letter's report. */
 .toasts { --toasts-inset: var(--warnings-room) auto auto 0.6rem; width: fit-content; max-width: calc(100vw - 1.2rem) }
 
+/* A toast is over the slips' heading or the title, except here, where anything may be under it. */
+@media (width < 760px) and (height < 700px) {
+  html:has(.toast) { scroll-padding-top: calc(var(--warnings-room) + 3.75rem) }
+}
+
 dialog {
   color: var(--ink);
   background: var(--paper);

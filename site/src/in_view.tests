@@ -145,6 +145,16 @@ test "a dispute that makes the pinned slips taller doesn't hide the open rule's 
   expect_open_with(tab, screen, "#rule-anchors-red")
 }
 
+test "a dispute that pushes the book down doesn't put the open rule's cell under its choices" {
+  screen = each(phone(360, 640), phone(360, 700))
+  tab = screen.open("junior-1")
+  click_low(tab, screen, "#rule-anchors-red")
+  tab.click("Send to Delays")
+  wait(1s)
+  expect tab.is_visible("Disputed")
+  expect_open_with(tab, screen, "#rule-anchors-red")
+}
+
 fn expect_report(tab: BrowserTab, screen: Screen, words: Str) {
   expect becomes_true(10s, () => tab.texts(css("#fate")) == [words])
   screen.expect_in_view(tab, "#fate")

@@ -30,6 +30,15 @@ pub live selected: Stop? = if @opened is :rule(stop, _) { stop } else { none }
 pub live selected_from: Place? = if @opened is :rule(_, :slip(place)) { place } else { none }
 pub live open_place: Place? = if @opened is :notes(place) { place } else { none }
 
+// The element that the player chose, to open it.
+pub live chosen_id: HtmlName? = match @opened {
+  :rule(stop, :book) => cell_id(stop)
+  :rule(_, :slip(place)) | :notes(place) => id_of(place)
+  :rule(stop, :map) => ministry_id(stop.office)
+  :rule(_, :trail(number)) => trail_id(number)
+  :rule(_, :memo) | :nothing => none
+}
+
 // The part of a file that Undo covers.
 data Writing { entries: List<Entry> = [], notes: List<Jotting> = [] }
 
@@ -99,13 +108,12 @@ pub fn go_to(place: Place) {
 }
 
 // The choices are pinned, so they're always in view, but they may have covered what was chosen.
-fn show_chosen() {
-  match @opened {
-    :rule(stop, :book) => Window.scroll_into_view(cell_id(stop))
-    :rule(_, :slip(place)) | :notes(place) => show_on_slip(place.slip, id_of(place))
-    :rule(stop, :map) => Window.scroll_into_view("ministry-{stop.office.name}")
-    :rule(_, :trail(number)) => Window.scroll_into_view("trail-{number}")
-    :rule(_, :memo) | :nothing => {}
+pub fn show_chosen() {
+  id = @chosen_id else return
+  if (@open_place else @selected_from) is some(place) {
+    show_on_slip(place.slip, id)
+  } else {
+    Window.scroll_into_view(id)
   }
 }
 
@@ -124,6 +132,10 @@ pub fn leave(place: Place) {
 pub fn id_of(place: Place) -> HtmlName { "stop-{place.slip + 1}-{place.position + 1}" }
 
 pub fn cell_id(stop: Stop) -> HtmlName { "rule-{stop.office.name}-{stop.seal.name}" }
+
+pub fn ministry_id(office: Office) -> HtmlName { "ministry-{office.name}" }
+
+pub fn trail_id(number: Int) -> HtmlName { "trail-{number}" }
 
 pub fn close() { @opened = :nothing }
 

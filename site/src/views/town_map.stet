@@ -38,7 +38,7 @@ view Tubes() {
 
 view Ministry(office: Office) {
   <g
-    id="ministry-{office.name}"
+    id={desk.ministry_id(office)}
     class="ministry"
     class.selected={desk.selected?.office == office}
     class.addressee={post.letter?.to == office}
