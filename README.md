@@ -23,7 +23,7 @@ A closed case says how many hints it took. A hint isn't counted if the case's ru
 
 On a phone 360 by 640, in a window 1,280 by 551, and on anything larger, what you've just opened or asked for is in view and uncovered.
 
-- **A rule or a stop** opens with all of its choices in view, and so is the cell, stop or ministry that you chose. So is each one that an arrow opens. If a hint opened the rule, its memo is in view instead. Passing messages go at the top of the screen, clear of the choices.
+- **A rule or a stop** opens with all of its choices in view, along with the cell, stop or ministry that you chose, or that an arrow reached. A rule that a hint opens is in view with its memo. Passing messages go at the top of the screen, clear of the choices.
 - **Either Test button** brings the report into view, with as much of the map as fits above it. Room is kept for the whole journey, so the report stays put as the letter travels, and the page doesn't scroll again.
 - **A closed case** shows its certificate, and the page keeps the screen's width.
 
