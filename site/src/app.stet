@@ -15,7 +15,11 @@ claim before desk.start_over() { dialog.confirm returned true }
 
 view Page() {
   <title>"{desk.docket.title()} · Through Nine Ministries"</title>
-  <div class="desk light" style.--slips-height="{slips_size.height}px" on.keydown={keys.press(event)}>
+  <div
+    class="desk light"
+    style.--slips-height="{slips_size.height}px"
+    on.keydown={keys.press(event)}
+  >
     <Warnings/>
     <header class="masthead">
       <img src="/seal.svg" alt=""/>

@@ -56,7 +56,8 @@ view OfficeField(label: Str, edit office: Office) {
   </label>
 }
 
-// This has room for the whole journey from the start, so the report stays where Test scrolled it to.
+// This has room for the whole journey from the start, so the report stays where Test scrolled it
+// to.
 view Tracking(letter: Letter) {
   way = post.journey else return
 

@@ -1,6 +1,9 @@
 import test_tabs { BrowserTab, css, open_tab }
 import ../looking { Screen, phone, window }
-import ../playing { all_but_one_rule, cell, cut_saved_text_short, damage_notice, postmark, unsaved_warning, write_rules }
+import ../playing {
+  all_but_one_rule, cell, cut_saved_text_short, damage_notice, postmark, unsaved_warning,
+  write_rules,
+}
 
 with test_tabs
 
