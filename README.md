@@ -60,6 +60,8 @@ A case whose saved record can't be read opens as new, and the others are untouch
 
 - A browser that's killed may lose its last minute of work.
 - Two tabs that save within a few milliseconds can lose one of those saves, since browsers have no lock for that.
+- In a short, narrow window, passing messages can cover the open rule's cell while they last.
+- If the bar about unreadable work appears while a rule is open, it can push that rule's cell under its choices.
 
 ## The rules
 
