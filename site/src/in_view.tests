@@ -2,7 +2,7 @@
 import random
 import test_tabs { BrowserTab, becomes_true, css, wait }
 import ./looking { Screen, phone, window }
-import ./playing { all_but_one_rule, cell, cut_saved_text_short, send_test_letter, write_rules }
+import ./playing { cell, cut_saved_text_short, send_test_letter, solution_without, write_rules }
 
 with test_tabs
 
@@ -107,7 +107,7 @@ test "a memo is in view with the rule that it opens, and so is the certificate" 
   tab.press("?")
   expect tab.is_visible("Erase it")
   expect_open_with(tab, screen, "#memo > *")
-  write_rules(tab, "{all_but_one_rule.replace("Ar>Bb Ab>Db", "Ab>D.")} Ib>Hr")
+  write_rules(tab, "Ab>D. {solution_without("Ar Ab")}")
   screen.expect_in_view(tab, "#certificate")
 }
 
@@ -170,7 +170,7 @@ test "on a short screen, the report says why a slip's letter was held" {
 test "the report is still in view when a letter is held after several hops" {
   screen = window(1366, 657)
   tab = screen.open("junior-1")
-  write_rules(tab, all_but_one_rule)
+  write_rules(tab, solution_without("Ib"))
   tab.click("Test the letter on slip 3")
   expect_report(tab, screen, "Held at Ink under blue. Write that rule, and it will carry on.")
 }

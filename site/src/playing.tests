@@ -1,11 +1,16 @@
 // Plays the page and reads it back, for the page tests.
 import test_tabs { BrowserTab, css }
-import ./rules/notation { jottings, mark, place, stop }
-import ./rules/town { Office }
+import ./rules/notation { entries_of, jottings, place, stop }
+import ./rules/town { Office, Stop }
 
-// The first case's solution, but for the rule "Ib>Hr".
-pub const all_but_one_rule =
-  "Ar>Bb Ab>Db Br>Ab Bb>Cb Dr>Eb Db>Ar Eb>Fr Fb>Ib Gr>Hb Gb>Dr Hr>Er Hb>Ib Ir>Fb"
+// The solution of junior-1.
+pub const solution =
+  "Ar>Bb Ab>Db Br>Ab Bb>Cb Dr>Eb Db>Ar Eb>Fr Fb>Ib Gr>Hb Gb>Dr Hr>Er Hb>Ib Ir>Fb Ib>Hr"
+
+// Leaves out the rules for stops such as "Ar Ib".
+pub fn solution_without(left_out: Str) -> Text {
+  solution.words().list().filter(rule => not left_out.contains(rule[..2])).join(" ")
+}
 
 pub const unsaved_warning = "Your changes couldn't be saved on this device."
 pub const damage_notice = "Some saved work couldn't be read."
@@ -17,7 +22,9 @@ pub fn stops_on_slip(tab: BrowserTab, number: Int) -> List<Text> {
   )
 }
 
-pub fn cell(word: Str) -> Text { css("#rule-{stop(word).office.name}-{stop(word).seal.name}") }
+pub fn cell(word: Str) -> Text { cell_at(stop(word)) }
+
+fn cell_at(from: Stop) -> Text { css("#rule-{from.office.name}-{from.seal.name}") }
 
 pub fn rule_in_book(tab: BrowserTab, word: Str) -> Text {
   tab.attribute(cell(word), "aria-label") else panic("{word} has no label")
@@ -25,11 +32,10 @@ pub fn rule_in_book(tab: BrowserTab, word: Str) -> Text {
 
 // Enters rules such as "Ar>Bb Bb>C." with the pointer.
 pub fn write_rules(tab: BrowserTab, rules: Str) {
-  for rule in rules.words() {
-    (from, some(to)) = rule.cut('>') else panic("{rule} isn't a rule")
-    tab.click(cell(from))
-    if mark(to).office is some(office) { tab.click("Send to {office.title}") }
-    if mark(to).seal is some(seal) { tab.click("Reseal in {seal.name}") }
+  for entry in entries_of(rules) {
+    tab.click(cell_at(entry.stop))
+    if entry.rule.office is some(office) { tab.click("Send to {office.title}") }
+    if entry.rule.seal is some(seal) { tab.click("Reseal in {seal.name}") }
   }
 }
 

@@ -1,6 +1,6 @@
 import ./entries { with_rule }
 import ./grade { Docket }
-import ./notation { jottings, mark, stop }
+import ./notation { entries_of, jottings }
 import ./note { with_note }
 import ./setter { set_puzzle }
 
@@ -10,8 +10,10 @@ const first_case = set_puzzle(Docket { grade: :junior, number: 1 })
 // Plays moves such as "Ar>Bb 1.5=AE ?", which are a rule, a note and a hint.
 fn played(moves: Str, take file: CaseFile = CaseFile {}) -> CaseFile {
   for move in moves.words() {
-    if move.cut('>') is (from, some(to)) {
-      file.entries = with_rule(file.entries, stop(from), mark(to))
+    if move.has('>') {
+      for entry in entries_of(move) {
+        file.entries = with_rule(file.entries, entry.stop, entry.rule)
+      }
     } else if move != "?" {
       for jotting in jottings(move) {
         file.notes = with_note(file.notes, jotting.place, jotting.note)

@@ -1,5 +1,5 @@
 import ./grade { Docket, Grade, cases_per_grade }
-import ./notation { jottings, mark, place, stop }
+import ./notation { book_with, jottings, mark, place, stop }
 import ./setter { set_puzzle }
 
 fn finished_by_hints(puzzle: Puzzle, start: Book) -> Book {
@@ -67,9 +67,7 @@ test "then comes the first wrong note, by slip and then stop, unless its slip is
 
 fn first_case_with(rules: Str) -> (Puzzle, Book) {
   puzzle = set_puzzle(Docket { grade: :junior, number: 1 })
-  var book = copy puzzle.printed
-  for rule in rules.words() { book.write(stop(rule[..2]), mark(rule[3..])) }
-  (puzzle, book)
+  (puzzle, book_with(puzzle.printed, rules))
 }
 
 test "a slip's hint is the easiest step on that slip, if it has one" {

@@ -1,6 +1,7 @@
 // A short way to write stops in tests. "Br" is Bells under red, and the other seals are b for blue,
 // y for gold and g for green. A dot stands for a half that's missing.
 import ./book { Book }
+import ./entries { Entry }
 import ./journey { Fate, Letter }
 import ./mark { Mark }
 import ./note { Jotting, Note, Place }
@@ -21,11 +22,20 @@ pub fn marks(words: Str) -> List<Mark> { words.words().list().map(word => mark(w
 pub fn stops(words: Str) -> List<Stop> { words.words().list().map(word => stop(word)) }
 
 // Reads rules such as "Ar>Bb Bb>C.".
-pub fn book_of(seal_count: SealCount, rules: Str) -> Book {
-  var book = Book(seal_count)
-  for rule in rules.words() {
+pub fn entries_of(rules: Str) -> List<Entry> {
+  rules.words().list().map(rule => {
     (from, some(to)) = rule.cut('>') else panic("{rule} isn't a rule")
-    if not book.write(stop(from), mark(to)) { panic("{rule} is not lawful") }
+    Entry { stop: stop(from), rule: mark(to) }
+  })
+}
+
+pub fn book_of(seal_count: SealCount, rules: Str) -> Book { book_with(Book(seal_count), rules) }
+
+pub fn book_with(take book: Book, rules: Str) -> Book {
+  for entry in entries_of(rules) {
+    if not book.write(entry.stop, entry.rule) {
+      panic("the rule for {entry.stop.text()} is not lawful")
+    }
   }
 
   book

@@ -1,7 +1,7 @@
 import random { Rng }
 import test_tabs { BrowserTab, css, open_blank_tab, open_tab, wait }
 import ../playing {
-  all_but_one_rule, cell, chosen_at, damage_notice, postmark, rule_in_book, take_notes,
+  cell, chosen_at, damage_notice, postmark, rule_in_book, solution, solution_without, take_notes,
   unsaved_warning, write_rules,
 }
 import ../rules/entries { Entry, with_rule }
@@ -430,7 +430,7 @@ test "two tabs show and save what a plain model does, as storage fills up and em
 
 test "the next move saves a closed stamp that couldn't be saved, even if it's on another case" {
   (one, two) = (open_tab("/"), open_tab("/"))
-  write_rules(one, all_but_one_rule)
+  write_rules(one, solution_without("Ib"))
   one.set_storage_full(true)
   write_rules(one, "Ib>Hr")
   one.set_storage_full(false)
@@ -480,7 +480,7 @@ fn stored_text(tab: BrowserTab) -> Text {
 
 test "one damaged case opens as new, and the others are as they were" {
   tab = open_tab("/")
-  write_rules(tab, "{all_but_one_rule} Ib>Hr")
+  write_rules(tab, solution)
   tab.click("On to case 2")
   for label in ["Hint", "Tell me", "Write it in"] { tab.click(label) }
 

@@ -1,5 +1,5 @@
 import test_tabs { BrowserTab, css, open_blank_tab, open_tab }
-import ../playing { all_but_one_rule, stops_on_slip, take_notes, write_rules }
+import ../playing { solution, stops_on_slip, take_notes, write_rules }
 
 with test_tabs
 
@@ -16,7 +16,7 @@ fn finish(tab: BrowserTab) -> Text {
     tab.click("Shred them")
   }
 
-  write_rules(tab, "{all_but_one_rule} Ib>Hr")
+  write_rules(tab, solution)
   tab.texts(css("#hints-taken")).join("")
 }
 
@@ -136,7 +136,7 @@ test "wrong rules come before wrong notes, and each new hint about notes is coun
   tab.click("Hint")
   expect tab.texts(css("#slip-1 #memo p"))
     == ["Your notes on stop 3 leave out what really happened."]
-  write_rules(tab, "{all_but_one_rule} Ib>Hr")
+  write_rules(tab, solution)
   expect tab.is_visible("Solved with 3 hints.")
 }
 

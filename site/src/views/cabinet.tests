@@ -1,5 +1,5 @@
 import test_tabs { css, open_tab }
-import ../playing { all_but_one_rule, write_rules }
+import ../playing { solution, write_rules }
 
 with test_tabs
 
@@ -18,7 +18,7 @@ test "the cabinet shows which cases are begun, and which are closed" {
   tab = open_tab("/?case=junior-3")
   write_rules(tab, "Ar>B.")
   tab.visit("/?case=junior-1")
-  write_rules(tab, "{all_but_one_rule} Ib>Hr")
+  write_rules(tab, solution)
   tab.click("Undo")
   tab.click("Junior Clerk, case 1")
   expect tab.texts(css("#closed")) == ["1 of 250 closed"]

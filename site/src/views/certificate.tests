@@ -1,5 +1,5 @@
 import test_tabs { css, open_tab, wait }
-import ../playing { all_but_one_rule, rule_in_book, write_rules }
+import ../playing { rule_in_book, solution, solution_without, write_rules }
 import ../rules/grade { Docket, Grade }
 import ../rules/mark { Mark }
 import ../rules/notation { spelled }
@@ -9,7 +9,7 @@ with test_tabs
 
 test "only the right book closes the case" {
   tab = open_tab("/")
-  write_rules(tab, "{all_but_one_rule} Ib>Hb")
+  write_rules(tab, "{solution_without("Ib")} Ib>Hb")
   expect tab.texts(css("#written")) == ["14 of 14 rules written"]
   expect tab.texts(css("#explained")) == ["3 of 5 explained"]
   expect not tab.is_visible("Case closed")
@@ -49,7 +49,7 @@ test "a case of each grade is closed by its last rule, and no sooner" {
 
 test "the letters parade for a while, and then the town is quiet" {
   tab = open_tab("/")
-  write_rules(tab, "{all_but_one_rule} Ib>Hr")
+  write_rules(tab, solution)
   wait(3s)
   expect tab.count(css(".parade .envelope")) == 5
   wait(10s)
@@ -60,7 +60,7 @@ test "the letters parade for a while, and then the town is quiet" {
 
 test "the next case starts with a clear desk" {
   tab = open_tab("/")
-  write_rules(tab, "{all_but_one_rule} Ib>Hr")
+  write_rules(tab, solution)
   tab.click("Test the letter on slip 3")
   tab.click("Stop 1: Gardens under blue")
   expect tab.attribute("Try Senior Clerk", "href") == "?case=senior-1"

@@ -1,6 +1,6 @@
 import test_tabs { BrowserTab, css, open_tab, wait }
 import ../playing {
-  all_but_one_rule, cell, chosen_at, rule_in_book, stops_on_slip, take_notes, write_rules,
+  cell, chosen_at, rule_in_book, solution, solution_without, stops_on_slip, take_notes, write_rules,
 }
 import ../rules/grade { Docket, Grade }
 import ../rules/journey { send }
@@ -27,7 +27,7 @@ test "a hint says where to look, then what's there, and can write it in" {
 
 test "a hint that takes some thought says so, and is counted once" {
   tab = open_tab("/")
-  write_rules(tab, all_but_one_rule)
+  write_rules(tab, solution_without("Ib"))
   tab.click("Hint")
   expect tab.has_text(css("#slip-4 #memo"), "Think about the step from stop 3 to stop 4.")
   tab.click("Hint")
@@ -104,7 +104,7 @@ test "taking notes, right or wrong, leaves any other memo as it is" {
 
 test "a hint tells what's on the slip apart from what has to be worked out" {
   tab = open_tab("/")
-  write_rules(tab, "{all_but_one_rule} Ib>Hr")
+  write_rules(tab, solution)
   tab.click(cell("Fb"))
   tab.click("Reseal in blue")
   tab.click("Hint")
@@ -258,7 +258,7 @@ test "a slip with no step says so, until Hint looks elsewhere" {
   }
 
   expect memos(tab) == [(5, plain_step(5))]
-  write_rules(tab, "Gb>.r Ar>Bb Ab>Db Br>Ab Bb>Cb Dr>Eb Db>Ar Fb>Ib Gr>Hb Hr>Er Hb>Ib Ir>Fb Ib>Hr")
+  write_rules(tab, "Gb>.r {solution_without("Gb Eb")}")
   expect tab.is_visible("Solved with 1 hint.")
 }
 

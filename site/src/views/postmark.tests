@@ -1,6 +1,6 @@
 import test_tabs { BrowserTab, css, open_tab, wait }
 import ../playing {
-  all_but_one_rule, cell, chosen_at, open_stop, postmark, stops_on_slip, take_notes, write_rules,
+  cell, chosen_at, open_stop, postmark, solution_without, stops_on_slip, take_notes, write_rules,
 }
 
 with test_tabs
@@ -117,7 +117,7 @@ test "notes change no rule, pencil mark, stamp or test letter, and don't close a
   // The notes fill every gap on the last slip to be explained, first rightly and then wrongly.
   notes = each("4.3=Ib 4.4=r 4.5=E", "4.3=Ar 4.4=b 4.5=F")
   tab = open_tab("/")
-  write_rules(tab, all_but_one_rule)
+  write_rules(tab, solution_without("Ib"))
   tab.click("Test the letter on slip 4")
   wait(10s)
   before = official_parts(tab)

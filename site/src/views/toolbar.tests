@@ -1,5 +1,5 @@
 import test_tabs { css, open_tab, wait }
-import ../playing { all_but_one_rule, rule_in_book, write_rules }
+import ../playing { rule_in_book, solution, write_rules }
 
 with test_tabs
 
@@ -30,7 +30,7 @@ test "starting over asks first, and can be undone" {
 
 test "Undo doesn't reach into another case, or over another tab's work" {
   tab = open_tab("/")
-  write_rules(tab, "{all_but_one_rule} Ib>Hr")
+  write_rules(tab, solution)
   tab.click("On to case 2")
   expect tab.is_disabled("Undo")
   write_rules(tab, "Ar>Bb")
@@ -67,7 +67,7 @@ test "the help opens and closes, and keys don't write behind it" {
 
 test "going Back while the question is up doesn't shred the other case" {
   tab = open_tab("/")
-  write_rules(tab, "{all_but_one_rule} Ib>Hr")
+  write_rules(tab, solution)
   tab.click("On to case 2")
   write_rules(tab, "Ar>Bb")
   tab.click("Start over")

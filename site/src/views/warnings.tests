@@ -1,7 +1,7 @@
 import test_tabs { BrowserTab, css, open_tab }
 import ../looking { Screen, phone, window }
 import ../playing {
-  all_but_one_rule, cell, cut_saved_text_short, damage_notice, postmark, unsaved_warning,
+  cell, cut_saved_text_short, damage_notice, postmark, solution_without, unsaved_warning,
   write_rules,
 }
 
@@ -25,7 +25,7 @@ test "a whole case that can't be saved is warned of at every move, until it's sa
   screen.expect_in_view(tab, ".choices button")
   expect_warned(tab, screen, unsaved_warning)
   dismiss_if_offered(tab)
-  for rule in "{all_but_one_rule.replace("Ar>Bb", "Ar>.b")} Ib>Hr".words() {
+  for rule in "Ar>.b {solution_without("Ar")}".words() {
     write_rules(tab, rule)
     expect_warned(tab, screen, unsaved_warning)
   }
