@@ -417,8 +417,8 @@ test "two tabs show and save what a plain model does, as storage fills up and em
       work = model.seen_in(who, model.tabs[who].open)
       expect seals_shown(tab) == work.seals and listed_shown(tab) == work.listed
 
-      // A tab warns whenever a reload would lose something, whatever has been dismissed.
-      if tab.is_visible("Dismiss") { tab.click("Dismiss") }
+      // A tab warns whenever a reload would lose something, and that can't be dismissed.
+      expect not tab.is_visible("Dismiss")
       if [0, 1].any(case => model.seen_in(who, case) != model.saved[case]) {
         expect tab.is_visible(unsaved_warning)
       } else if model.tabs[who].unsaved.all(own => own == UnsavedWork {}) {

@@ -5,7 +5,7 @@ import ../playing {
 
 with test_tabs
 
-fn warnings(tab: BrowserTab) -> List<Text> { tab.texts(css(".misfit")) }
+fn misfits(tab: BrowserTab) -> List<Text> { tab.texts(css(".misfit")) }
 
 test "a longer shortlist shows on its stop, and a shortlist of one is supposed" {
   tab = open_tab("/")
@@ -52,7 +52,7 @@ test "the rules carry on from a supposed stop, and it opens its rule" {
   expect tab.count(css("#stop-3-6 :is(.penciled, .inferred)")) == 0
   for label in ["Shortlist Etiquette", "Shortlist Hats"] { tab.click(label) }
 
-  expect warnings(tab).is_empty() and stops_on_slip(tab, 3)[5] == "Stop 6: missing"
+  expect misfits(tab).is_empty() and stops_on_slip(tab, 3)[5] == "Stop 6: missing"
   tab.click("Close the stop")
   tab.click(postmark("3.5"))
   expect tab.is_visible("When Hats gets a red seal…")
@@ -68,14 +68,14 @@ test "the rules carry on from a supposed stop, and it opens its rule" {
 test "a slip names the lowest stop where its notes don't fit" {
   tab = open_tab("/")
   take_notes(tab, "1.3=r")
-  expect warnings(tab) == ["Your notes don't fit at stop 4."]
+  expect misfits(tab) == ["Your notes don't fit at stop 4."]
   take_notes(tab, "1.5=D")
-  expect warnings(tab) == ["Your notes don't fit at stop 4."]
+  expect misfits(tab) == ["Your notes don't fit at stop 4."]
   open_stop(tab, "1.3")
   tab.click("Clear stop")
-  expect warnings(tab) == ["Your notes don't fit at stop 5."]
+  expect misfits(tab) == ["Your notes don't fit at stop 5."]
   tab.click("Clear slip")
-  expect warnings(tab).is_empty()
+  expect misfits(tab).is_empty()
   tab.click("Undo")
   expect tab.texts(css("#slip-1 .misfit")) == ["Your notes don't fit at stop 5."]
 }
@@ -85,23 +85,23 @@ test "an Explained slip shows no notes, and they come back if it loses that stam
   take_notes(tab, "5.3=B")
   write_rules(tab, "Ab>Db")
   expect stops_on_slip(tab, 5)[2] == "Stop 3: Delays under blue, ministry and seal in pencil"
-  expect warnings(tab) == ["Your notes don't fit at stop 3."]
+  expect misfits(tab) == ["Your notes don't fit at stop 3."]
   write_rules(tab, "Br>Ab Db>Ar Ar>Bb Bb>Cb")
-  expect tab.texts(css("#slip-5 .rubber-stamp")) == ["Explained"] and warnings(tab).is_empty()
+  expect tab.texts(css("#slip-5 .rubber-stamp")) == ["Explained"] and misfits(tab).is_empty()
   tab.click(postmark("5.3"))
   expect not tab.is_visible("Notes on stop 3")
   tab.click("Hint")
   expect tab.has_text(css("#memo"), "step from stop")
   tab.click(cell("Bb"))
   tab.click("Erase")
-  expect warnings(tab) == ["Your notes don't fit at stop 3."] and chosen_at(tab, "5.3") == "Bells"
+  expect misfits(tab) == ["Your notes don't fit at stop 3."] and chosen_at(tab, "5.3") == "Bells"
 }
 
 test "a Disputed slip shows its notes, but gives only the book's reason" {
   tab = open_tab("/")
   take_notes(tab, "1.3=r")
   write_rules(tab, "Br>Er Ar>Dr")
-  expect tab.texts(css("#slip-1 .rubber-stamp")) == ["Disputed"] and warnings(tab).is_empty()
+  expect tab.texts(css("#slip-1 .rubber-stamp")) == ["Disputed"] and misfits(tab).is_empty()
   expect stops_on_slip(tab, 1)[2] == "Stop 3: Clocks under red, seal supposed"
 }
 
@@ -124,5 +124,5 @@ test "notes change no rule, pencil mark, stamp or test letter, and don't close a
   take_notes(tab, notes)
   expect official_parts(tab) == before and tab.has_text(css("#fate"), "Held at Ink under blue.")
   write_rules(tab, "Ib>Hr")
-  expect tab.is_visible("Case closed") and warnings(tab).is_empty()
+  expect tab.is_visible("Case closed") and misfits(tab).is_empty()
 }

@@ -7,8 +7,8 @@ import ../playing {
 
 with test_tabs
 
-fn dismiss_if_offered(tab: BrowserTab) {
-  if tab.is_visible("Dismiss") { tab.click("Dismiss") }
+fn expect_no_way_to_dismiss(tab: BrowserTab) {
+  expect tab.count(css("#warnings button")) == 0 and not tab.is_visible("Dismiss")
 }
 
 fn expect_warned(tab: BrowserTab, screen: Screen, words: Str) {
@@ -24,7 +24,7 @@ test "a whole case that can't be saved is warned of at every move, until it's sa
   write_rules(tab, "Ar>B.")
   screen.expect_in_view(tab, ".choices button")
   expect_warned(tab, screen, unsaved_warning)
-  dismiss_if_offered(tab)
+  expect_no_way_to_dismiss(tab)
   for rule in "Ar>.b {solution_without("Ar")}".words() {
     write_rules(tab, rule)
     expect_warned(tab, screen, unsaved_warning)
@@ -44,8 +44,8 @@ test "the warning goes when the work is saved, and comes back at the next failur
   tab = open_tab("/")
   tab.set_storage_full(true)
   write_rules(tab, "Ar>Bb")
-  dismiss_if_offered(tab)
   expect tab.is_visible(unsaved_warning)
+  expect_no_way_to_dismiss(tab)
   tab.set_storage_full(false)
   write_rules(tab, "Dr>Eb")
   expect not tab.is_visible(unsaved_warning)
