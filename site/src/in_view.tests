@@ -96,6 +96,17 @@ test "each rule that the arrows reach is in view with its choices" {
   }
 }
 
+test "Control and an arrow go to the book's edge, where the cell is in view with its seals" {
+  screen = window(1280, 551)
+  tab = screen.open("secretary-7")
+  tab.click(cell("Ar"))
+  for (key, reached) in [("down", "Ir"), ("right", "Ig"), ("up", "Ag"), ("left", "Ar")] {
+    tab.press("Control+{key}")
+    expect tab.is_focused(cell(reached))
+    expect_open_with(tab, screen, ".rule:focus")
+  }
+}
+
 test "a memo is in view with the rule that it opens, and so is the certificate" {
   set_time_limit(2m)
   screen = smallest_screens()[each(0..4)]

@@ -1,4 +1,5 @@
-import test_tabs { css, open_tab }
+import test_tabs { BrowserTab, css, open_tab }
+import ../looking { window }
 import ../playing { solution, write_rules }
 
 with test_tabs
@@ -25,6 +26,27 @@ test "the cabinet shows which cases are begun, and which are closed" {
   expect tab.texts(css(".folder.closed")) == ["1"] and tab.texts(css(".folder.begun")) == ["3"]
   tab.click("Senior Clerk")
   expect tab.texts(css("#closed")) == ["0 of 250 closed"]
+}
+
+fn first_folder(tab: BrowserTab) -> Text {
+  tab.click(css("#docket"))
+  label = tab.name_of(css(".folder:first-child"))
+  tab.click("Close the cabinet")
+  label
+}
+
+test "a hint doesn't begin a case, and Start over leaves it not begun, with that hint still counted" {
+  tab = window(1280, 800).open("junior-1")
+  tab.click("Hint")
+  expect first_folder(tab) == "Case 1"
+  write_rules(tab, "Ar>B.")
+  expect first_folder(tab) == "Case 1, begun"
+  tab.click("Start over")
+  expect tab.is_visible("Shred your rules for this case?")
+  tab.click("Shred them")
+  expect first_folder(tab) == "Case 1"
+  write_rules(tab, solution)
+  expect tab.is_visible("Solved with 1 hint.")
 }
 
 test "a test letter's seal doesn't carry over to a case that lacks it" {

@@ -1,5 +1,6 @@
 import test_tabs { css, open_tab, wait }
-import ../playing { rule_in_book, solution, solution_without, write_rules }
+import ../looking { window }
+import ../playing { cell, rule_in_book, solution, solution_without, write_rules }
 import ../rules/grade { Docket, Grade }
 import ../rules/mark { Mark }
 import ../rules/notation { spelled }
@@ -71,4 +72,28 @@ test "the next case starts with a clear desk" {
   tab.back()
   expect tab.is_visible("Case closed")
   expect rule_in_book(tab, "Ib") == "Ink under blue: to Hats under red"
+}
+
+test "the certificate leads to the first case that isn't closed, in this grade and the next" {
+  (link, code) = each(("On to case 3", "junior-3"), ("Try Senior Clerk", "senior-2"))
+  tab = window(1280, 800).open("junior-1")
+  saved = `{"files":{"junior-2":{"is_closed":true},"senior-1":{"is_closed":true}}}`
+  tab.store(:local, "nine-ministries.files", saved)
+  tab.reload()
+  write_rules(tab, solution)
+  tab.click(link)
+  expect tab.address() == "/?case={code}"
+}
+
+test "Undo takes the certificate away, and Redo brings it back in place of the open rule" {
+  tab = window(1280, 800).open("junior-1")
+  write_rules(tab, solution)
+  tab.click("Undo")
+  expect tab.count(css("#certificate")) == 0
+  expect tab.texts(css("#written")) == ["13 of 14 rules written"]
+  tab.click(cell("Ar"))
+  expect tab.is_visible("When Anchors gets a red seal…")
+  tab.click("Redo")
+  expect tab.count(css(".editor")) == 0
+  expect tab.is_visible("Case closed") and tab.is_focused(css("#certificate"))
 }

@@ -1,4 +1,5 @@
-import test_tabs { BrowserTab, css, open_tab, wait }
+import test_tabs { BrowserTab, becomes_true, css, open_tab, wait }
+import ../looking { window }
 import ../playing { send_test_letter, write_rules }
 
 with test_tabs
@@ -75,6 +76,18 @@ test "a slip's letter can be tested, and testing it again starts it over" {
   expect trail(tab) == "FI"
   tab.click("Test the letter on slip 3")
   expect trail(tab) == "F" and fate(tab) == "On its way to Clocks…"
+}
+
+test "a stop on the trail opens its rule, which takes no notes, and writing it moves the letter on" {
+  tab = window(1280, 800).open("junior-1")
+  tab.click("Test the letter on slip 3")
+  held = "Held at Ink under red. Write that rule, and it will carry on."
+  expect becomes_true(10s, () => fate(tab) == held)
+  tab.click(css("#trail .postmark:nth-child(2)"))
+  expect tab.texts(css(".editor h3")) == ["When Ink gets a red seal…"]
+  expect not tab.has_text(css(".editor"), "Notes")
+  for label in ["Send to Fog", "Reseal in red"] { tab.click(label) }
+  expect becomes_true(10s, () => fate(tab) == "Back at Fog under red, so it will circle forever.")
 }
 
 test "a letter under gold or green follows that seal's rule, and no other" {

@@ -1,4 +1,5 @@
 import test_tabs { css, open_tab }
+import ../looking { window }
 import ../playing { write_rules }
 
 with test_tabs
@@ -37,6 +38,23 @@ test "pressing a ministry goes through its rules, starting with a blank one" {
   expect tab.is_visible("When Fog gets a blue seal…")
   tab.click(css("#ministry-fog"))
   expect tab.is_visible("When Fog gets a red seal…")
+}
+
+test "Enter and Space go through a ministry's rules, printed or not, and it keeps the focus" {
+  tab = window(1280, 800).open("secretary-7")
+  tab.focus("Ministry of Anchors")
+  for (key, seal) in [
+    ("enter", "red"),
+    ("space", "blue"),
+    ("space", "gold"),
+    ("space", "green"),
+    ("space", "red"),
+  ] {
+    tab.press(key)
+    expect tab.texts(css(".editor h3")) == ["When Anchors gets a {seal} seal…"]
+    expect tab.is_visible("Printed") == (seal == "blue")
+    expect tab.is_focused("Ministry of Anchors")
+  }
 }
 
 test "gold and green rules get arrows in their own colors" {

@@ -98,6 +98,20 @@ test "both warnings stay in view and cover nothing, however the page is scrolled
   }
 }
 
+test "a hint that can't be saved is in view under both bars, and Dismiss takes only the notice away" {
+  screen = phone(360, 640)
+  tab = screen.open("junior-1")
+  cut_saved_text_short(tab)
+  tab.reload()
+  tab.set_storage_full(true)
+  tab.click("Hint")
+  for words in [unsaved_warning, damage_notice] { expect_warned(tab, screen, words) }
+  screen.expect_in_view(tab, "#tell-me")
+  tab.click("Dismiss")
+  expect tab.texts(css("#warnings p")) == [unsaved_warning]
+  expect_no_way_to_dismiss(tab)
+}
+
 test "a screen reader's live region gets the warning once, and no move or case changes it" {
   tab = open_tab("/")
   region = css("#warnings[aria-live]")
