@@ -1,8 +1,11 @@
 // What the player has just opened or asked for is in view.
 import random
 import test_tabs { BrowserTab, becomes_true, css, wait }
-import ./looking { Screen, phone, window }
-import ./playing { cell, cut_saved_text_short, send_test_letter, solution_without, write_rules }
+import ./looking { Screen, expect_above, expect_apart, phone, window }
+import ./playing {
+  cell, cut_saved_text_short, postmark, send_test_letter, solution_without, tab_to, take_notes,
+  write_rules,
+}
 
 with test_tabs
 
@@ -107,6 +110,42 @@ test "Control and an arrow go to the book's edge, where the cell is in view with
   }
 }
 
+test "in a narrow window, the rule that the arrows reach isn't hidden behind a slip's memo" {
+  screen = window(360, 740)
+  tab = screen.open_and_shrink("secretary-1")
+  tab.press("?")
+  tab.click(cell("Ir"))
+  tab.scroll_by(cell("Ir"), 0.0, 150.0)
+  for _ in 0..8 { tab.press("up") }
+
+  screen.expect_in_view(tab, "#rule-anchors-red", slack: 0.0)
+}
+
+test "nothing that the keyboard reaches is behind the pinned slips, however tall they are" {
+  set_time_limit(2m)
+  tab = each(window(320, 700), window(750, 700)).open_and_shrink("junior-133")
+  match each(0..4) {
+    0 => {}
+    1 => tab.press("?")
+    2 => write_rules(tab, "Er>Fr")
+    else => {
+      take_notes(tab, "4.2=BCDErb 4.4=I")
+      tab.press("?")
+      expect tab.count(css("#slip-4 :is(.misfit, #memo)")) == 2
+    }
+  }
+
+  // Back through the test letter's form, the map and the open rule, and then up the book.
+  tab.click(cell("Ir"))
+  tab.focus("Send a test letter")
+  for _ in 0..40 {
+    tab.press(if tab.count(css(".rule:focus")) == 1 { "up" } else { "shift+tab" })
+    expect_apart(tab, ":focus", ".slips")
+  }
+
+  expect tab.is_focused(cell("Ar"))
+}
+
 test "a memo is in view with the rule that it opens, and so is the certificate" {
   set_time_limit(2m)
   screen = smallest_screens()[each(0..4)]
@@ -120,6 +159,30 @@ test "a memo is in view with the rule that it opens, and so is the certificate" 
   expect_open_with(tab, screen, "#memo > *")
   write_rules(tab, "Ab>D. {solution_without("Ar Ab")}")
   screen.expect_in_view(tab, "#certificate")
+}
+
+test "when a pinned slip's button finds a wrong rule, the memo isn't behind the slips" {
+  screen = each(window(390, 760), window(750, 700))
+  tab = screen.open_and_shrink("junior-1")
+  write_rules(tab, "Hr>Gb")
+  tab.focus("Send a test letter")
+  tab.scroll_by("Send a test letter", 0.0, 1000.0)
+  tab.click("Hint for slip 1")
+  wait(1s)
+  expect_above(tab, ".slips", "#memo")
+  expect_above(tab, "#memo", ".editor")
+}
+
+test "Look elsewhere brings the new memo into view on a phone, and the focus goes with it" {
+  screen = window(390, 760)
+  tab = screen.open_and_shrink("junior-1")
+  write_rules(tab, "Gb>D. Eb>Fr")
+  tab.click("Hint for slip 2")
+  tab_to(tab, "Look elsewhere", 40)
+  tab.press("enter")
+  wait(1s)
+  screen.expect_in_view(tab, "#slip-5 #memo", slack: 0.0)
+  expect tab.is_focused("Tell me")
 }
 
 test "a toast doesn't cover the open rule" {
@@ -164,6 +227,15 @@ test "a dispute that pushes the book down doesn't put the open rule's cell under
   wait(1s)
   expect tab.is_visible("Disputed")
   expect_open_with(tab, screen, "#rule-anchors-red")
+}
+
+test "on a phone, testing a slip's letter brings the map into view below the slip" {
+  screen = window(375, 760)
+  tab = screen.open_and_shrink("junior-1")
+  tab.click("Test the letter on slip 1")
+  wait(1s)
+  for part in ["#slip-1", "#map"] { screen.expect_in_view(tab, part, slack: 0.0) }
+  expect_above(tab, "#slip-1", "#map")
 }
 
 fn expect_report(tab: BrowserTab, screen: Screen, words: Str) {
@@ -246,10 +318,7 @@ fn expect_arrow_opens(tab: BrowserTab, screen: Screen, key: Str, slip: Int, stop
 test "in a narrow window, Down brings the next slip's stop into view" {
   screen = window(390, 760)
   tab = screen.open("junior-1")
-  for _ in 0..10 {
-    if tab.count(css(".postmark:focus")) == 0 { tab.press("tab") }
-  }
-
+  tab_to(tab, postmark("1.2"), 10)
   tab.press("left")
   expect_arrow_opens(tab, screen, "down", 2, 1)
 }

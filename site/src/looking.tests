@@ -11,16 +11,26 @@ pub fn window(width: Int, height: Int) -> Screen { Screen { width, height, is_ph
 pub fn Screen.open(self, code: Str) -> BrowserTab {
   tab = open_blank_tab()
   if @is_phone { tab.add_touch_screen() }
-  tab.resize(@width, @height)
+  @resize(tab)
   tab.visit("/?case={code}")
   tab
 }
 
+// Opens the case in a wide window and then shrinks that, which the page has to notice.
+pub fn Screen.open_and_shrink(self, code: Str) -> BrowserTab {
+  tab = Screen { ..self, width: 1280, height: 800 }.open(code)
+  @resize(tab)
+  tab
+}
+
+fn Screen.resize(self, tab: BrowserTab) { tab.resize(@width, @height) }
+
 // All that can hide something else, from the back to the front.
 const layers: List<Text> = [".masthead, .slips", ".editor", "dialog, [popover]"]
 
-// Each match is wholly on the screen, with nothing over it.
-pub fn Screen.expect_in_view(self, tab: BrowserTab, selector: Str) {
+// Each match is wholly on the screen, with nothing over it. A browser scrolls by whole pixels, so
+// an edge may be out by half of one, unless the test allows less `slack`.
+pub fn Screen.expect_in_view(self, tab: BrowserTab, selector: Str, slack: F64 = 0.5) {
   frames = boxes(tab, ".pile:has(:is({selector}))")
     + [BoundingBox { x: 0.0, y: 0.0, width: F64(@width), height: F64(@height) }]
 
@@ -28,9 +38,19 @@ pub fn Screen.expect_in_view(self, tab: BrowserTab, selector: Str) {
   own_layer = layers.find_last_where(layer => tab.count(css(":is({layer}):is({holders})")) > 0)
   others = boxes(tab, ":is({layers[(own_layer else 0)..].join(", ")}):not({holders})")
   for box in tab.bounding_boxes(css(selector)) {
-    for frame in frames { expect is_within(trimmed(box), frame) }
-    for other in others { expect not trimmed(box).overlaps(other) }
+    for frame in frames { expect is_within(trimmed(box, slack), frame) }
+    for other in others { expect not trimmed(box, slack).overlaps(other) }
   }
+}
+
+// The two don't overlap, whichever of them is in front.
+pub fn expect_apart(tab: BrowserTab, first: Str, second: Str) {
+  expect not tab.bounding_box(css(first)).overlaps(tab.bounding_box(css(second)))
+}
+
+pub fn expect_above(tab: BrowserTab, upper: Str, lower: Str) {
+  box = tab.bounding_box(css(upper))
+  expect box.y + box.height <= tab.bounding_box(css(lower)).y
 }
 
 pub fn is_within(inner: BoundingBox, outer: BoundingBox) -> Bool {
@@ -40,9 +60,13 @@ pub fn is_within(inner: BoundingBox, outer: BoundingBox) -> Bool {
     and inner.y + inner.height <= outer.y + outer.height
 }
 
-// A browser scrolls by whole pixels, so an edge may be out by half of one.
-fn trimmed(box: BoundingBox) -> BoundingBox {
-  BoundingBox { x: box.x + 0.5, y: box.y + 0.5, width: box.width - 1.0, height: box.height - 1.0 }
+fn trimmed(box: BoundingBox, slack: F64) -> BoundingBox {
+  BoundingBox {
+    x: box.x + slack,
+    y: box.y + slack,
+    width: box.width - 2.0 * slack,
+    height: box.height - 2.0 * slack,
+  }
 }
 
 fn boxes(tab: BrowserTab, selector: Str) -> List<BoundingBox> {

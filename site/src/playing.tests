@@ -65,6 +65,14 @@ pub fn chosen_at(tab: BrowserTab, word: Str) -> Text {
   tab.texts(css("#open-stop [aria-pressed=true]")).join(" ")
 }
 
+pub fn tab_to(tab: BrowserTab, target: Str, max_presses: Int) {
+  for _ in 0..max_presses {
+    if not tab.is_focused(target) { tab.press("tab") }
+  }
+
+  expect tab.is_focused(target)
+}
+
 pub fn send_test_letter(tab: BrowserTab, from: Str, to: Office) {
   tab.type("From", stop(from).office.title)
   tab.type("Seal", stop(from).seal.title)

@@ -1,5 +1,5 @@
 import test_tabs { BrowserTab, css, open_tab }
-import ../looking { Screen, phone, window }
+import ../looking { Screen, expect_apart, phone, window }
 import ../playing {
   cell, cut_saved_text_short, damage_notice, postmark, solution_without, unsaved_warning,
   write_rules,
@@ -81,7 +81,7 @@ test "both warnings stay in view and cover nothing, however the page is scrolled
   for opener in [postmark("1.2"), cell("Ir"), postmark("10.1")] {
     tab.click(opener)
     screen.expect_in_view(tab, "#warnings p")
-    expect not tab.bounding_box(css("#warnings")).overlaps(tab.bounding_box(css(".editor")))
+    expect_apart(tab, "#warnings", ".editor")
   }
 
   for distance in [2000.0, -2000.0] {
