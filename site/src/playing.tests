@@ -12,6 +12,7 @@ pub fn solution_without(left_out: Str) -> Text {
   solution.words().list().filter(rule => not left_out.contains(rule[..2])).join(" ")
 }
 
+pub const files_key = "nine-ministries.files"
 pub const unsaved_warning = "Your changes couldn't be saved on this device."
 pub const damage_notice = "Some saved work couldn't be read."
 
@@ -81,7 +82,7 @@ pub fn send_test_letter(tab: BrowserTab, from: Str, to: Office) {
 }
 
 pub fn cut_saved_text_short(tab: BrowserTab) {
-  tab.store(:local, "nine-ministries.files", `{"files":{"junior-1":{"entr`)
+  tab.store(:local, files_key, `{"files":{"junior-1":{"entr`)
 }
 
 fn label_of(tab: BrowserTab, selector: Str) -> Text {

@@ -1,5 +1,5 @@
 import test_tabs { BrowserTab, css, open_blank_tab, open_tab }
-import ../playing { solution, stops_on_slip, take_notes, write_rules }
+import ../playing { files_key, solution, stops_on_slip, take_notes, write_rules }
 
 with test_tabs
 
@@ -71,7 +71,7 @@ test "a count from the first release stands, and grows only if the case was neve
   tab = open_blank_tab()
   tab.store(
     :local,
-    "nine-ministries.files",
+    files_key,
     `{"files":{"junior-1":{"entries":[],"hints_taken":3,"is_closed":` + "{is_closed}" + `}}}`,
   )
   tab.visit("/")

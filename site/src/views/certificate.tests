@@ -1,6 +1,6 @@
 import test_tabs { css, open_tab, wait }
 import ../looking { window }
-import ../playing { cell, rule_in_book, solution, solution_without, write_rules }
+import ../playing { cell, files_key, rule_in_book, solution, solution_without, write_rules }
 import ../rules/grade { Docket, Grade }
 import ../rules/mark { Mark }
 import ../rules/notation { spelled }
@@ -78,7 +78,7 @@ test "the certificate leads to the first case that isn't closed, in this grade a
   (link, code) = each(("On to case 3", "junior-3"), ("Try Senior Clerk", "senior-2"))
   tab = window(1280, 800).open("junior-1")
   saved = `{"files":{"junior-2":{"is_closed":true},"senior-1":{"is_closed":true}}}`
-  tab.store(:local, "nine-ministries.files", saved)
+  tab.store(:local, files_key, saved)
   tab.reload()
   write_rules(tab, solution)
   tab.click(link)
