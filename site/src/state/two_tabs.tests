@@ -1,3 +1,5 @@
+// Checks two tabs against a plain model of what each shows and saves. The model shares no code with
+// the archive or with a case's file.
 import random { Rng }
 import test_tabs { BrowserTab, css, open_tab, wait }
 import ../playing { cell, postmark, rule_in_book, take_notes, unsaved_warning }
@@ -9,15 +11,17 @@ import ./archive { saved_file }
 
 with test_tabs
 
-// A model of two tabs that work on junior-1 and junior-2, where they only choose these rules'
-// seals, and shortlist these ministries at slip 1, stop 5. The first ministry is right in the first
-// case, and the second in the second.
+// The tabs work on junior-1 and junior-2, where they only choose these rules' seals, and shortlist
+// these ministries at slip 1, stop 5. The first ministry is right in the first case, and the second
+// in the second.
 const blanks: List<Text> = ["Ar", "Br"]
 const right_seals: [[Seal; 2]; 2] = [[:blue, :blue], [:red, :blue]]
 const suspects: [Office; 2] = [:anchors, :etiquette]
 
 type Seals = [Seal?; 2]
 type Listed = [Bool; 2]
+
+// The rules and the notes that a hint was asked about.
 type Asked { seals: Seals, listed: Listed }
 
 type Work {
@@ -27,6 +31,8 @@ type Work {
   hinted_at: Asked? = none,
 }
 
+// What one tab has yet to save. A part that's none is as it was saved, and `hints` is how many
+// more.
 type UnsavedWork {
   seals: Seals? = none,
   listed: Listed? = none,
@@ -62,52 +68,83 @@ fn BrowserModel.seen_in(self, who: Int, case: Int) -> Work {
   }
 }
 
-// If there's room, a move saves all of its tab's work. Different rules replace the other tab's, as
-// do different notes, and a hint that both have just counted is counted once.
+// If there's room, a move saves all of its tab's work, and the other tab hears of that.
 fn BrowserModel.save(edit self, who: Int) {
   if @is_full { return }
   for case in 0..2 {
-    work = @seen_in(who, case)
-    edit other = @tabs[1 - who].unsaved[case]
-    if work.seals != @saved[case].seals { other.seals = none }
-    if work.listed != @saved[case].listed { other.listed = none }
-    if work.hints > @saved[case].hints {
-      if (work.hinted_at, other.hinted_at) is (some(first), some(second))
-          and first.is_free_after(second, case)
-          and second.is_free_after(first, case) {
-        other.hints -= 1
-      }
-
-      standing = Asked { seals: other.seals else work.seals, listed: other.listed else work.listed }
-      if other.hinted_at?.seals != standing.seals or work.hinted_at == standing {
-        other.hinted_at = none
-      }
-    }
-
-    @saved[case] = work
+    (before, after) = (@saved[case], @seen_in(who, case))
+    @saved[case] = after
     @tabs[who].unsaved[case] = UnsavedWork {}
+    @tabs[1 - who].unsaved[case].hear_of_save(before, after, case)
   }
 }
 
-fn BrowserModel.play(edit self, edit rng: Rng, tabs: [BrowserTab]) {
-  who = rng.below(2)
+// The other tab has changed the saved work. Its rules replace these if they're new, as do its
+// notes.
+fn UnsavedWork.hear_of_save(edit self, before: Work, after: Work, case: Int) {
+  if after.seals != before.seals { @seals = none }
+  if after.listed != before.listed { @listed = none }
+  if after.hints > before.hints { @hear_of_hint(after, case) }
+}
+
+fn UnsavedWork.hear_of_hint(edit self, saved: Work, case: Int) {
+  own = @hinted_at else return
+
+  // A hint that both tabs have just counted is counted once.
+  if saved.hinted_at is some(theirs)
+      and theirs.is_free_after(own, case)
+      and own.is_free_after(theirs, case) {
+    @hints -= 1
+  }
+
+  // Only one hint is remembered. It's theirs, unless just this tab's fits the work that now stands.
+  standing = Asked { seals: @seals else saved.seals, listed: @listed else saved.listed }
+  if own.seals != standing.seals or saved.hinted_at == standing { @hinted_at = none }
+}
+
+type Step =
+  | reseal(blank: Int, seal: Seal)
+  | shortlist(suspect: Int)
+  | ask(button: Text)
+  | fill_or_empty_storage
+  | switch_case
+  | reload
+
+// Reloading is rare, since it loses the unsaved work.
+fn draw_step(edit rng: Rng) -> Step {
+  match rng.below(26) {
+    0..=7 => :reseal(rng.below(2), Seal.all[rng.below(2)])
+    8..=10 => :ask("Hint")
+    // A slip's hint is counted as Hint's is. These rules never stamp slip 2.
+    11..=12 => :ask("Hint for slip 2")
+    13..=16 => :fill_or_empty_storage
+    17..=18 => :switch_case
+    19..=24 => :shortlist(rng.below(2))
+    else => :reload
+  }
+}
+
+// Takes the step in one of the tabs, and in the model.
+fn BrowserModel.play(edit self, who: Int, step: Step, tabs: [BrowserTab]) {
   (tab, case) = (tabs[who], @tabs[who].open)
-  step = rng.below(26)
+  var work = @seen_in(who, case)
   match step {
-    0..=7 => {
-      (blank, seal) = (rng.below(2), Seal.all[rng.below(2)])
+    :reseal(blank, seal) => {
       tab.click(cell(blanks[blank]))
       tab.click("Reseal in {seal.name}")
-      var seals = @seen_in(who, case).seals
-      seals[blank] = if seals[blank] == seal { none } else { seal }
-      @tabs[who].unsaved[case].seals = seals
+      work.seals[blank] = if work.seals[blank] == seal { none } else { seal }
+      @tabs[who].unsaved[case].seals = work.seals
       @save(who)
     }
-    8..=12 => {
-      // A slip's hint is counted as Hint's is. These rules never stamp slip 2.
-      tab.click(if step <= 10 { "Hint" } else { "Hint for slip 2" })
+    :shortlist(suspect) => {
+      take_notes(tab, "1.5={suspects[suspect].initial}")
+      work.listed[suspect] = not work.listed[suspect]
+      @tabs[who].unsaved[case].listed = work.listed
+      @save(who)
+    }
+    :ask(button) => {
+      tab.click(button)
       tab.click("Dismiss the hint")
-      work = @seen_in(who, case)
       asked = Asked { seals: work.seals, listed: work.listed }
       if not asked.is_free_after(work.hinted_at, case) {
         @tabs[who].unsaved[case].hints += 1
@@ -116,24 +153,16 @@ fn BrowserModel.play(edit self, edit rng: Rng, tabs: [BrowserTab]) {
 
       @save(who)
     }
-    13..=16 => {
+    :fill_or_empty_storage => {
       @is_full = not @is_full
       for either in tabs { either.set_storage_full(@is_full) }
     }
-    17..=18 => {
+    :switch_case => {
       tab.click(css("#docket"))
       tab.click(css(".folder:nth-child({2 - case})"))
       @tabs[who].open = 1 - case
     }
-    19..=24 => {
-      suspect = rng.below(2)
-      take_notes(tab, "1.5={suspects[suspect].initial}")
-      var listed = @seen_in(who, case).listed
-      listed[suspect] = not listed[suspect]
-      @tabs[who].unsaved[case].listed = listed
-      @save(who)
-    }
-    else => {
+    :reload => {
       tab.reload()
       @tabs[who] = TabModel { open: case }
     }
@@ -181,7 +210,8 @@ test "two tabs show and save what a plain model does, as storage fills up and em
   tabs = [open_tab("/?case=junior-1"), open_tab("/?case=junior-1")]
   var model = BrowserModel {}, rng = random.new(each(1..=4))
   for _ in 0..130 {
-    model.play(edit rng, tabs)
+    mover = rng.below(2)
+    model.play(mover, draw_step(edit rng), tabs)
     wait(1s)
     for case in 0..2 { expect work_saved(tabs[0], case) == model.saved[case] }
 
