@@ -24,6 +24,26 @@ test "the address names the case, and work on it outlasts a reload" {
   expect rule_in_book(tab, "Dr") == "Delays under red: to Etiquette under some seal"
 }
 
+test "the saved text keeps the form and the field names that players already have" {
+  tab = open_tab("/")
+  write_rules(tab, "Ar>Bb")
+  take_notes(tab, "1.5=Ab")
+  tab.click("Hint")
+  rules = `[{"stop":{"office":"anchors","seal":"red"},"rule":{"office":"bells","seal":"blue"}}]`
+  notes = `[{"place":{"slip":0,"position":4},"note":{"offices":["anchors"],"seals":["blue"]}}]`
+  expect tab.stored(:local, files_key)
+    == `{"files":{"junior-1":{"entries":`
+      + rules
+      + `,"hints_taken":1,"is_closed":false,`
+      + `"hinted_at":`
+      + rules
+      + `,"notes":`
+      + notes
+      + `,"hinted_notes":`
+      + notes
+      + `}}}`
+}
+
 test "each case has its own work, and the page comes back to the last one" {
   tab = open_tab("/")
   write_rules(tab, "Ar>Bb")
