@@ -13,19 +13,25 @@ pub data CaseFile {
   is_closed: Bool = false,
   // The entries as they were at the last counted hint. Older files don't say.
   hinted_at: List<Entry>? = none,
-  notes: List<Jotting> = [],
+  jottings: List<Jotting> = [],
   // The notes as they were at the last counted hint.
-  hinted_notes: List<Jotting> = [],
+  hinted_jottings: List<Jotting> = [],
 }
 
-pub CaseFile is Json
+// The saved text has its own names for the jottings.
+pub CaseFile is Json {
+  jottings as "notes"
+  hinted_jottings as "hinted_notes"
+}
 
 // Counts the hint that's due for the rules and the notes as they stand.
 pub fn CaseFile.count_hint(edit self, puzzle: Puzzle) {
-  spec hint = next_hint(puzzle, fill_in(puzzle.printed, old @entries), old @notes)
+  spec hint = next_hint(puzzle, fill_in(puzzle.printed, old @entries), old @jottings)
   spec is_repeat = old @hinted_at is some(before)
     and are_same_rules(before, old @entries, puzzle.printed)
-    and if hint is some(:wrong_note(_)) { are_same_notes(old @hinted_notes, old @notes, puzzle) }
+    and if hint is some(:wrong_note(_)) {
+      are_same_notes(old @hinted_jottings, old @jottings, puzzle)
+    }
 
   claim if old @is_closed or is_repeat {
     self == old self
@@ -34,24 +40,24 @@ pub fn CaseFile.count_hint(edit self, puzzle: Puzzle) {
       ..old self,
       hints_taken: old @hints_taken + 1,
       hinted_at: old @entries,
-      hinted_notes: old @notes,
+      hinted_jottings: old @jottings,
     }
   }
 
   // However often a hint is asked for, it costs no more until the rules or the notes change.
-  claim @is_closed or @has_paid_for(@entries, @notes, puzzle)
+  claim @is_closed or @has_paid_for(@entries, @jottings, puzzle)
 
-  if @is_closed or @has_paid_for(@entries, @notes, puzzle) { return }
+  if @is_closed or @has_paid_for(@entries, @jottings, puzzle) { return }
   @hints_taken += 1
   @hinted_at = copy @entries
-  @hinted_notes = copy @notes
+  @hinted_jottings = copy @jottings
 }
 
 // No later hint counts, so the second copy of the entries and the notes can go.
 pub fn CaseFile.close(edit self) {
   @is_closed = true
   @hinted_at = none
-  @hinted_notes = []
+  @hinted_jottings = []
 }
 
 // This file grew from `base` and couldn't be saved, and now another tab has saved `theirs`. Keeps
@@ -64,8 +70,12 @@ pub fn CaseFile.merge(edit self, base: CaseFile, theirs: CaseFile, puzzle: Puzzl
       theirs.entries
     }
 
-  claim @notes
-    == if are_same_notes(theirs.notes, base.notes, puzzle) { old @notes } else { theirs.notes }
+  claim @jottings
+    == if are_same_notes(theirs.jottings, base.jottings, puzzle) {
+      old @jottings
+    } else {
+      theirs.jottings
+    }
 
   claim @is_closed == (old @is_closed or theirs.is_closed)
 
@@ -83,7 +93,7 @@ pub fn CaseFile.merge(edit self, base: CaseFile, theirs: CaseFile, puzzle: Puzzl
   }
 
   if not are_same_rules(theirs.entries, base.entries, puzzle.printed) { @entries = theirs.entries }
-  if not are_same_notes(theirs.notes, base.notes, puzzle) { @notes = theirs.notes }
+  if not are_same_notes(theirs.jottings, base.jottings, puzzle) { @jottings = theirs.jottings }
   if theirs.is_closed {
     @hints_taken = theirs.hints_taken
     @close()
@@ -103,22 +113,22 @@ fn CaseFile.merge_hints(edit self, base: CaseFile, theirs: CaseFile, puzzle: Puz
   if own == 0
       or not @was_hinted_at(@entries, puzzle.printed)
       or (theirs.was_hinted_at(@entries, puzzle.printed)
-        and are_same_notes(theirs.hinted_notes, @notes, puzzle)) {
+        and are_same_notes(theirs.hinted_jottings, @jottings, puzzle)) {
     @hinted_at = copy theirs.hinted_at
-    @hinted_notes = copy theirs.hinted_notes
+    @hinted_jottings = copy theirs.hinted_jottings
   }
 }
 
 // Whether the other file's last counted hint would be free in this one.
 fn CaseFile.covers_last_hint(self, other: CaseFile, puzzle: Puzzle) -> Bool {
-  other.hinted_at is some(entries) and @has_paid_for(entries, other.hinted_notes, puzzle)
+  other.hinted_at is some(entries) and @has_paid_for(entries, other.hinted_jottings, puzzle)
 }
 
 // Whether the hint for these rules and notes is free. Only one about notes goes by the notes.
-fn CaseFile.has_paid_for(self, entries: [Entry], notes: [Jotting], puzzle: Puzzle) -> Bool {
+fn CaseFile.has_paid_for(self, entries: [Entry], jottings: [Jotting], puzzle: Puzzle) -> Bool {
   if not @was_hinted_at(entries, puzzle.printed) { return false }
-  are_same_notes(@hinted_notes, notes, puzzle)
-    or next_hint(puzzle, fill_in(puzzle.printed, entries), notes) is not some(:wrong_note(_))
+  are_same_notes(@hinted_jottings, jottings, puzzle)
+    or next_hint(puzzle, fill_in(puzzle.printed, entries), jottings) is not some(:wrong_note(_))
 }
 
 fn CaseFile.was_hinted_at(self, entries: [Entry], printed: Book) -> Bool {

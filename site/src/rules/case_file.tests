@@ -16,7 +16,7 @@ fn played(moves: Str, take file: CaseFile = CaseFile {}) -> CaseFile {
       }
     } else if move != "?" {
       for jotting in jottings(move) {
-        file.notes = with_note(file.notes, jotting.place, jotting.note)
+        file.jottings = with_note(file.jottings, jotting.place, jotting.note)
       }
     } else {
       file.count_hint(first_case)

@@ -15,7 +15,7 @@ pub type Hint = mistake(Stop) | wrong_note(Place) | lead(Lead) | no_lead(slip: S
 
 // Points out a wrong rule if there is one, since nothing sound can be built on it, and then a wrong
 // note. Otherwise it gives the easiest next deduction.
-pub fn next_hint(puzzle: Puzzle, book: Book, notes: [Jotting]) -> Hint? {
+pub fn next_hint(puzzle: Puzzle, book: Book, jottings: [Jotting]) -> Hint? {
   claim if result is some(:mistake(stop)) {
     not puzzle.solution.rule(stop).extends(book.rule(stop))
   }
@@ -37,20 +37,20 @@ pub fn next_hint(puzzle: Puzzle, book: Book, notes: [Jotting]) -> Hint? {
   // The note that's named is the first that's wrong, and none is passed over for a lead.
   claim match result {
     some(:mistake(_)) => true
-    some(:wrong_note(named)) => is_astray(named, puzzle, book, notes) and every place: Place {
-      if comes_before(place, named) { not is_astray(place, puzzle, book, notes) }
+    some(:wrong_note(named)) => is_astray(named, puzzle, book, jottings) and every place: Place {
+      if comes_before(place, named) { not is_astray(place, puzzle, book, jottings) }
     }
-    else => every place: Place { not is_astray(place, puzzle, book, notes) }
+    else => every place: Place { not is_astray(place, puzzle, book, jottings) }
   }
 
-  if correction(puzzle, book, notes) is some(hint) { return hint }
+  if correction(puzzle, book, jottings) is some(hint) { return hint }
   :lead(try leads(puzzle, book).min_by(lead => rank(lead, puzzle, book)))
 }
 
 // Gives the easiest next deduction on one slip. A wrong rule or note still comes first.
-pub fn hint_for_slip(puzzle: Puzzle, book: Book, notes: [Jotting], slip: Size) -> Hint {
+pub fn hint_for_slip(puzzle: Puzzle, book: Book, jottings: [Jotting], slip: Size) -> Hint {
   // Apart from that, the notes make no difference.
-  claim match (next_hint(puzzle, book, notes), easiest_on(slip, puzzle, book)) {
+  claim match (next_hint(puzzle, book, jottings), easiest_on(slip, puzzle, book)) {
     (some(:mistake(stop)), _) => result == :mistake(stop)
     (some(:wrong_note(place)), _) => result == :wrong_note(place)
     (_, some(lead)) => result == :lead(lead)
@@ -66,7 +66,7 @@ pub fn hint_for_slip(puzzle: Puzzle, book: Book, notes: [Jotting], slip: Size) -
     puzzle.printed.rule(lead.finding.stop).is_blank()
   }
 
-  if correction(puzzle, book, notes) is some(hint) { return hint }
+  if correction(puzzle, book, jottings) is some(hint) { return hint }
   :lead(easiest_on(slip, puzzle, book) else return :no_lead(slip))
 }
 
@@ -85,10 +85,10 @@ fn easiest_on(slip: Size, puzzle: Puzzle, book: Book) -> Lead? {
   leads(puzzle, book).filter(lead => lead.slip == slip).min_by(lead => rank(lead, puzzle, book))
 }
 
-fn correction(puzzle: Puzzle, book: Book, notes: [Jotting]) -> Hint? {
+fn correction(puzzle: Puzzle, book: Book, jottings: [Jotting]) -> Hint? {
   wrong = book.stops().first_where(stop => not puzzle.solution.rule(stop).extends(book.rule(stop)))
   if wrong is some(stop) { return :mistake(stop) }
-  :wrong_note(try first_wrong_note(puzzle, book, notes))
+  :wrong_note(try first_wrong_note(puzzle, book, jottings))
 }
 
 // The lowest is the easiest.
@@ -97,21 +97,21 @@ fn rank(lead: Lead, puzzle: Puzzle, book: Book) -> (Bool, Int) {
 }
 
 // The note is wrong, and its slip isn't Explained.
-spec fn is_astray(place: Place, puzzle: Puzzle, book: Book, notes: [Jotting]) -> Bool {
+spec fn is_astray(place: Place, puzzle: Puzzle, book: Book, jottings: [Jotting]) -> Bool {
   slip = puzzle.slips.get(place.slip) else return false
-  is_wrong(puzzle, notes, place) and not slip.is_explained_by(book)
+  is_wrong(puzzle, jottings, place) and not slip.is_explained_by(book)
 }
 
 spec fn comes_before(first: Place, second: Place) -> Bool {
   first.slip < second.slip or (first.slip == second.slip and first.position < second.position)
 }
 
-fn first_wrong_note(puzzle: Puzzle, book: Book, notes: [Jotting]) -> Place? {
+fn first_wrong_note(puzzle: Puzzle, book: Book, jottings: [Jotting]) -> Place? {
   for index, slip in puzzle.slips {
     if slip.is_explained_by(book) { continue }
     for position in 0..slip.marks.size {
       place = Place { slip: index, position }
-      if is_wrong(puzzle, notes, place) { return place }
+      if is_wrong(puzzle, jottings, place) { return place }
     }
   }
 
@@ -119,8 +119,8 @@ fn first_wrong_note(puzzle: Puzzle, book: Book, notes: [Jotting]) -> Place? {
 }
 
 // Any hint that isn't about notes is the one that would be given without them.
-pub proof fn notes_leave_other_hints_alone(puzzle: Puzzle, book: Book, notes: [Jotting]) {
-  spec hint = next_hint(puzzle, book, notes)
+pub proof fn notes_leave_other_hints_alone(puzzle: Puzzle, book: Book, jottings: [Jotting]) {
+  spec hint = next_hint(puzzle, book, jottings)
   claim hint is some(:wrong_note(_)) or hint == next_hint(puzzle, book, [])
 }
 

@@ -12,7 +12,8 @@ pub type Choice = office(Office) | seal(Seal)
 // A stop on one of a case's slips, counting from 0. Saved text could name one that isn't there.
 pub data Place { slip: Int, position: Int }
 
-// A note, as it's saved.
+// A note, as it's saved. In the code, `jottings` is always a list of these, and `notes` has a Note
+// for each stop, as `lay_out` gives them.
 pub data Jotting { place: Place, note: Note }
 
 pub fn Note.is_blank(self) -> Bool { @offices.is_empty() and @seals.is_empty() }

@@ -140,11 +140,11 @@ test "a change to notes builds on the newest saved work too" {
   tab = open_tab("/")
   take_notes(tab, "1.5=A")
   var archive = archive_with("Db")
-  archive.files.get_or_insert("junior-1", CaseFile {}).notes = jottings("1.5=E 1.2=B 4.3=I")
+  archive.files.get_or_insert("junior-1", CaseFile {}).jottings = jottings("1.5=E 1.2=B 4.3=I")
   tab.store(:local, files_key, json.encode(archive), is_heard: false)
   tab.click(label)
   expect saved_file(tab, "junior-1")
-    == CaseFile { ..archive.files["junior-1"], notes: jottings(leaves) }
+    == CaseFile { ..archive.files["junior-1"], jottings: jottings(leaves) }
 }
 
 test "a tab catches up when it's looked at again" {
@@ -174,7 +174,7 @@ test "saved entries that break the rules are left out" {
 
 test "saved notes that aren't allowed are left out" {
   tab = open_blank_tab()
-  file = CaseFile { notes: jottings("1.1=B 1.2=r 1.5=y 1.9=A 9.1=A -3.-3=A") }
+  file = CaseFile { jottings: jottings("1.1=B 1.2=r 1.5=y 1.9=A 9.1=A -3.-3=A") }
   tab.store(:local, files_key, json.encode(Archive {
     files: Map.of([file], it => ("junior-1", it)),
   }))

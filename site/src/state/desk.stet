@@ -42,7 +42,7 @@ pub live chosen_id: HtmlName? = match @opened {
 // The part of a file that Undo covers.
 data Writing { entries: List<Entry> = [], notes: List<Jotting> = [] }
 
-live writing = Writing { entries: @file.entries, notes: @file.notes }
+live writing = Writing { entries: @file.entries, notes: @file.jottings }
 
 // Undo's steps, and the case and the writing that they lead up to.
 var history = History<Writing>.new()
@@ -54,7 +54,7 @@ pub live puzzle = set_puzzle(@docket)
 pub live book = fill_in(@puzzle.printed, @file.entries)
 pub live is_solved = @puzzle.is_solved_by(@book)
 pub live workings = @puzzle.slips.map(slip => work_through(slip, @book))
-pub live notes = lay_out(@puzzle, @file.notes)
+pub live notes = lay_out(@puzzle, @file.jottings)
 
 pub live suppositions =
   List.filled_by(@notes.size, index => suppose(@puzzle.slips[index], @book, @notes[index]))
@@ -176,7 +176,7 @@ fn revise(make_change: fn(edit Writing)) {
     make_change(edit draft)
     if draft == @writing { return }
     @last_saved = (@docket, draft)
-    newest.notes = draft.notes
+    newest.jottings = draft.notes
     if draft.entries == newest.entries { return }
     newest.entries = draft.entries
     if @puzzle.is_solved_by(fill_in(@puzzle.printed, newest.entries)) {
@@ -206,7 +206,7 @@ pub fn erase() {
   write(stop, _ => Mark {})
 }
 
-pub fn note_on(place: Place) -> Note { note_at(@puzzle, @file.notes, place) }
+pub fn note_on(place: Place) -> Note { note_at(@puzzle, @file.jottings, place) }
 
 pub fn is_explained(slip: Int) -> Bool { @workings.get(slip)?.verdict == :explained }
 

@@ -20,7 +20,7 @@ pub fn has_no_lead_on(slip: Size) -> Bool { @hint == some(:no_lead(slip)) }
 
 pub fn ask() {
   if @hint is none | some(:no_lead(_)) {
-    give(next_hint(desk.puzzle, desk.book, desk.file.notes) else return)
+    give(next_hint(desk.puzzle, desk.book, desk.file.jottings) else return)
   } else {
     spell_out()
   }
@@ -31,7 +31,7 @@ pub fn ask_about(slip: Size) {
   claim never uses archive.change except [desk.count_hint]
 
   if lead_on(slip) is none {
-    give(hint_for_slip(desk.puzzle, desk.book, desk.file.notes, slip))
+    give(hint_for_slip(desk.puzzle, desk.book, desk.file.jottings, slip))
   } else {
     spell_out()
   }
@@ -90,7 +90,8 @@ task expire {
 
 // Taking notes only dismisses a memo that it makes untrue.
 task expire_with_note {
-  run while @hint is some(:wrong_note(place)) and not is_wrong(desk.puzzle, desk.file.notes, place)
+  run while @hint is some(:wrong_note(place))
+    and not is_wrong(desk.puzzle, desk.file.jottings, place)
 
   dismiss()
 }

@@ -196,11 +196,11 @@ fn work_saved(tab: BrowserTab, case: Int) -> Work {
   file = saved_file(tab, "junior-{case + 1}")
   Work {
     seals: seals_in(file.entries),
-    listed: listed_in(file.notes),
+    listed: listed_in(file.jottings),
     hints: file.hints_taken,
     hinted_at: file.hinted_at.map(entries => Asked {
       seals: seals_in(entries),
-      listed: listed_in(file.hinted_notes),
+      listed: listed_in(file.hinted_jottings),
     }),
   }
 }

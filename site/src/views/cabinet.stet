@@ -53,7 +53,7 @@ view Drawer(grade: Grade, on.pick) {
 
 view Folder(docket: Docket, on.pick) {
   file = archive.file_for(docket)
-  is_begun = not file.is_closed and not (file.entries.is_empty() and file.notes.is_empty())
+  is_begun = not file.is_closed and not (file.entries.is_empty() and file.jottings.is_empty())
   progress = if file.is_closed { ", closed" } else if is_begun { ", begun" } else { "" }
 
   <a
