@@ -45,9 +45,9 @@ pub fn CaseFile.count_hint(edit self, puzzle: Puzzle) {
   }
 
   // However often a hint is asked for, it costs no more until the rules or the notes change.
-  claim @is_closed or @has_paid_for(@entries, @jottings, puzzle)
+  claim @is_closed or @is_hint_free(@entries, @jottings, puzzle)
 
-  if @is_closed or @has_paid_for(@entries, @jottings, puzzle) { return }
+  if @is_closed or @is_hint_free(@entries, @jottings, puzzle) { return }
   @hints_taken += 1
   @hinted_at = copy @entries
   @hinted_jottings = copy @jottings
@@ -102,36 +102,46 @@ pub fn CaseFile.merge(edit self, base: CaseFile, theirs: CaseFile, puzzle: Puzzl
   }
 }
 
+// Adds this tab's unsaved hints to the other tab's count.
 fn CaseFile.merge_hints(edit self, base: CaseFile, theirs: CaseFile, puzzle: Puzzle) {
   if theirs.hints_taken == base.hints_taken { return }
-  own = @hints_taken - base.hints_taken
-  is_repeat =
-    own > 0 and @covers_last_hint(theirs, puzzle) and theirs.covers_last_hint(self, puzzle)
-  @hints_taken = theirs.hints_taken + if is_repeat { own - 1 } else { own }
+  unsaved = @hints_taken - base.hints_taken
+  is_repeat = unsaved > 0 and have_same_last_hint(self, theirs, puzzle)
+  @hints_taken = theirs.hints_taken + if is_repeat { unsaved - 1 } else { unsaved }
 
-  // Theirs is the later hint, but it's the one about the work as it stands that can be repeated.
-  if own == 0
-      or not @was_hinted_at(@entries, puzzle.printed)
-      or (theirs.was_hinted_at(@entries, puzzle.printed)
-        and are_same_notes(theirs.hinted_jottings, @jottings, puzzle)) {
-    @hinted_at = copy theirs.hinted_at
-    @hinted_jottings = copy theirs.hinted_jottings
-  }
+  if unsaved != 0 and @keeps_own_last_hint(theirs, puzzle) { return }
+  @hinted_at = copy theirs.hinted_at
+  @hinted_jottings = copy theirs.hinted_jottings
 }
 
-// Whether the other file's last counted hint would be free in this one.
-fn CaseFile.covers_last_hint(self, other: CaseFile, puzzle: Puzzle) -> Bool {
-  other.hinted_at is some(entries) and @has_paid_for(entries, other.hinted_jottings, puzzle)
+// A file remembers one last hint, which is free to ask for again, so it should be one about the
+// merged work. Theirs is the later, so this file keeps its own only if that was about the merged
+// rules, and theirs wasn't about both the merged rules and the merged notes.
+fn CaseFile.keeps_own_last_hint(self, theirs: CaseFile, puzzle: Puzzle) -> Bool {
+  if not @last_hint_had_rules(@entries, puzzle.printed) { return false }
+  is_theirs_up_to_date = theirs.last_hint_had_rules(@entries, puzzle.printed)
+    and are_same_notes(theirs.hinted_jottings, @jottings, puzzle)
+  not is_theirs_up_to_date
 }
 
-// Whether the hint for these rules and notes is free. Only one about notes goes by the notes.
-fn CaseFile.has_paid_for(self, entries: [Entry], jottings: [Jotting], puzzle: Puzzle) -> Bool {
-  if not @was_hinted_at(entries, puzzle.printed) { return false }
+// Two files' last hints are the same if each would be free in the other file.
+fn have_same_last_hint(first: CaseFile, second: CaseFile, puzzle: Puzzle) -> Bool {
+  (some(first_entries), some(second_entries)) =
+    (first.hinted_at, second.hinted_at) else return false
+  first.is_hint_free(second_entries, second.hinted_jottings, puzzle)
+    and second.is_hint_free(first_entries, first.hinted_jottings, puzzle)
+}
+
+// Whether the hint for these rules and notes would repeat the last counted one. The rules have to
+// be the same, and so do the notes if the hint would be about them.
+fn CaseFile.is_hint_free(self, entries: [Entry], jottings: [Jotting], puzzle: Puzzle) -> Bool {
+  if not @last_hint_had_rules(entries, puzzle.printed) { return false }
   are_same_notes(@hinted_jottings, jottings, puzzle)
     or next_hint(puzzle, fill_in(puzzle.printed, entries), jottings) is not some(:wrong_note(_))
 }
 
-fn CaseFile.was_hinted_at(self, entries: [Entry], printed: Book) -> Bool {
+// Whether these were the rules at the last counted hint, whatever the notes were.
+fn CaseFile.last_hint_had_rules(self, entries: [Entry], printed: Book) -> Bool {
   @hinted_at is some(before) and are_same_rules(before, entries, printed)
 }
 
