@@ -1,6 +1,7 @@
 import widgets/dialog
 import widgets/toasts
 import widgets/tooltips
+import ./state/address
 import ./state/desk
 import ./state/keys
 import ./state/slips_size
@@ -14,7 +15,7 @@ import ./views/warnings { Warnings }
 claim before desk.start_over() { dialog.confirm returned true }
 
 view Page() {
-  <title>"{desk.docket.title()} · Through Nine Ministries"</title>
+  <title>"{address.docket.title()} · Through Nine Ministries"</title>
   <div
     class="desk light"
     style.--slips-height="{slips_size.height}px"

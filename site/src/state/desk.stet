@@ -1,7 +1,5 @@
 // The case that's open on the desk, and the player's work on it.
-import router
 import extra/undo { History }
-import widgets/toasts
 import ../rules/book { is_lawful }
 import ../rules/entries { Entry, fill_in, with_rule }
 import ../rules/grade { Docket }
@@ -11,13 +9,11 @@ import ../rules/pencil { work_through }
 import ../rules/setter { set_puzzle }
 import ../rules/supposing { suppose }
 import ../rules/town { Office, Seal, Stop }
+import ./address
 import ./archive
+import ./ids
 
-const first_docket = Docket { grade: :junior, number: 1 }
-
-live requested = Docket.from_code(router.query("case") else "")
-pub live docket = @requested else archive.last_docket else first_docket
-pub live file = archive.file_for(@docket)
+pub live file = archive.file_for(address.docket)
 
 // Where a rule was opened from. The trail is a test letter's.
 pub type Origin = book | slip(Place) | map | trail(number: Int) | memo
@@ -32,10 +28,10 @@ pub live open_place: Place? = if @opened is :notes(place) { place } else { none 
 
 // The element that the player chose, to open it.
 pub live chosen_id: HtmlName? = match @opened {
-  :rule(stop, :book) => cell_id(stop)
-  :rule(_, :slip(place)) | :notes(place) => id_of(place)
-  :rule(stop, :map) => ministry_id(stop.office)
-  :rule(_, :trail(number)) => trail_id(number)
+  :rule(stop, :book) => ids.cell(stop)
+  :rule(_, :slip(place)) | :notes(place) => ids.postmark(place)
+  :rule(stop, :map) => ids.ministry(stop.office)
+  :rule(_, :trail(number)) => ids.trail_stop(number)
   :rule(_, :memo) | :nothing => none
 }
 
@@ -50,7 +46,7 @@ var last_saved: (Docket, Writing)? = none
 pub live can_undo = @history.can_undo()
 pub live can_redo = @history.can_redo()
 
-pub live puzzle = set_puzzle(@docket)
+pub live puzzle = set_puzzle(address.docket)
 pub live book = fill_in(@puzzle.printed, @file.entries)
 pub live is_solved = @puzzle.is_solved_by(@book)
 pub live workings = @puzzle.slips.map(slip => work_through(slip, @book))
@@ -61,37 +57,22 @@ pub live suppositions =
 
 pub live has_notes = @notes.any(on_slip => on_slip.any(note => not note.is_blank()))
 
-// The address always names the case, so that it can be shared, and so that another tab can't change
-// it.
-task name_case {
-  run while @requested is none
-
-  if router.query("case") is not none {
-    toasts.show("There's no such case, so here is {@docket.title()}.")
-  }
-
-  router.replace(address_of(@docket))
-}
-
 task open_case {
-  restart on @docket
+  restart on address.docket
 
   close()
-  archive.remember(@docket)
 }
 
 task watch_history {
-  restart on @docket, @writing
+  restart on address.docket, @writing
 
   forget_stale_history()
 }
 
 // Undo must never put back another case's writing, or erase what another tab has written.
 fn forget_stale_history() {
-  if @last_saved != (@docket, @writing) { @history.clear() }
+  if @last_saved != (address.docket, @writing) { @history.clear() }
 }
-
-pub fn address_of(wanted: Docket) -> Href { "?case={wanted.code()}" }
 
 pub fn is_printed(stop: Stop) -> Bool { not @puzzle.printed.rule(stop).is_blank() }
 
@@ -103,7 +84,7 @@ pub fn select(stop: Stop, from: Origin) {
 // Opens the stop's notes, and gives it the focus.
 pub fn go_to(place: Place) {
   @opened = :notes(place)
-  Window.focus(id_of(place))
+  Window.focus(ids.postmark(place))
   show_chosen()
 }
 
@@ -119,23 +100,15 @@ pub fn show_chosen() {
 
 // A pile that goes sideways snaps back from a short scroll, so it's turned to the slip first.
 pub fn show_on_slip(slip: Int, id: Str) {
-  Window.scroll_into_view("slip-{slip + 1}")
+  Window.scroll_into_view(ids.slip(slip))
   Window.scroll_into_view(id)
 }
 
 // Closes the stop, and hands the focus back to it from its choices.
 pub fn leave(place: Place) {
   close()
-  Window.focus(id_of(place))
+  Window.focus(ids.postmark(place))
 }
-
-pub fn id_of(place: Place) -> HtmlName { "stop-{place.slip + 1}-{place.position + 1}" }
-
-pub fn cell_id(stop: Stop) -> HtmlName { "rule-{stop.office.name}-{stop.seal.name}" }
-
-pub fn ministry_id(office: Office) -> HtmlName { "ministry-{office.name}" }
-
-pub fn trail_id(number: Int) -> HtmlName { "trail-{number}" }
 
 pub fn close() { @opened = :nothing }
 
@@ -170,12 +143,12 @@ pub fn redo() { revise(draft => @history.redo(edit draft)) }
 
 fn revise(make_change: fn(edit Writing)) {
   was_saved = not archive.has_unsaved_work
-  archive.change(@docket, newest => {
+  archive.change(address.docket, newest => {
     forget_stale_history()
     var draft = copy @writing
     make_change(edit draft)
     if draft == @writing { return }
-    @last_saved = (@docket, draft)
+    @last_saved = (address.docket, draft)
     newest.jottings = draft.notes
     if draft.entries == newest.entries { return }
     newest.entries = draft.entries
@@ -241,5 +214,5 @@ fn clear_notes(is_cleared: fn(Place) -> Bool) {
 }
 
 pub fn count_hint() {
-  archive.change(@docket, newest => newest.count_hint(@puzzle))
+  archive.change(address.docket, newest => newest.count_hint(@puzzle))
 }

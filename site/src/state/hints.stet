@@ -2,6 +2,7 @@
 import ../rules/hint { Hint, Lead, hint_for_slip, next_hint }
 import ../rules/mark { Mark }
 import ../rules/note { Place, is_wrong }
+import ./address
 import ./archive
 import ./desk
 
@@ -83,7 +84,7 @@ pub fn dismiss() {
 
 // A hint is only good for the book that it was given about.
 task expire {
-  restart on desk.docket, desk.book
+  restart on address.docket, desk.book
 
   dismiss()
 }

@@ -6,6 +6,7 @@ import ../rules/note { Place }
 import ../rules/town { Office, Seal, Stop }
 import ./desk
 import ./hints
+import ./ids
 
 type Action = office(Office) | seal(Seal) | erase | close | undo | redo | hint
 
@@ -93,7 +94,7 @@ fn move_in_book(stop: Stop, direction: Move) {
   last = Cell { line: Office.all.size - 1, column: desk.book.seal_count - 1 }
   cell = Cell { line: Int(stop.office), column: Int(stop.seal) }.after(direction, last, 1)
   target = Stop { office: Office.all[cell.line], seal: Seal.all[cell.column] }
-  Window.focus(desk.cell_id(target))
+  Window.focus(ids.cell(target))
   desk.select(target, :book)
 }
 

@@ -1,6 +1,7 @@
 // The test letter, which travels a hop at a time by the rules that have been written so far.
 import ../rules/journey { Fate, Letter, send }
 import ../rules/town { Stop }
+import ./address
 import ./desk
 
 pub const hop_time = 700ms
@@ -44,7 +45,7 @@ pub fn recall() {
 }
 
 task clear_for_new_case {
-  restart on desk.docket
+  restart on address.docket
 
   recall()
 }

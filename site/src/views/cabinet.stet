@@ -3,8 +3,8 @@ import icons { Icon }
 import widgets/dialog
 import widgets/tabs
 import ../rules/grade { Docket, Grade, cases_per_grade }
+import ../state/address
 import ../state/archive
-import ../state/desk
 
 table blurb(grade: Grade) -> Str {
   :junior    => "Short journeys, lightly smudged."
@@ -14,7 +14,7 @@ table blurb(grade: Grade) -> Str {
 }
 
 pub view Cabinet(on.close) {
-  var grade = desk.docket.grade
+  var grade = address.docket.grade
 
   <dialog.Dialog class="cabinet" aria-labelledby="cabinet-title" on.close={on.close()}>
     <header>
@@ -60,9 +60,9 @@ view Folder(docket: Docket, on.pick) {
     class="folder"
     class.closed={file.is_closed}
     class.begun={is_begun}
-    href={desk.address_of(docket)}
+    href={address.of(docket)}
     aria-label="Case {docket.number}{progress}"
-    aria-current={if docket == desk.docket { "page" }}
+    aria-current={if docket == address.docket { "page" }}
     on.click={on.pick()}
   >
     "{docket.number}"

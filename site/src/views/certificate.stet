@@ -1,10 +1,11 @@
 import icons { Icon }
 import ../rules/grade { Grade }
+import ../state/address
 import ../state/archive
 import ../state/desk
 
 pub view Certificate() {
-  live grade = desk.docket.grade
+  live grade = address.docket.grade
 
   <section id="certificate" class="paper" tabindex="-1" aria-labelledby="case-closed">
     <h3 id="case-closed" class="rubber-stamp">"Case closed"</h3>
@@ -20,14 +21,14 @@ pub view Certificate() {
     </p>
     <div class="row">
       if archive.first_unclosed(@grade) is some(next) {
-        <a class="button primary" href={desk.address_of(next)}>
+        <a class="button primary" href={address.of(next)}>
           "On to case {next.number}"
           <Icon name={icons.arrow_right}/>
         </a>
       }
       if Grade.all.get(Int(@grade) + 1) is some(higher)
           and archive.first_unclosed(higher) is some(next) {
-        <a class="button" href={desk.address_of(next)}>"Try {higher.title}"</a>
+        <a class="button" href={address.of(next)}>"Try {higher.title}"</a>
       }
     </div>
   </section>

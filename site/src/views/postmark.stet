@@ -1,5 +1,6 @@
 import ../rules/note { Place }
 import ../state/desk
+import ../state/ids
 import ../state/keys
 import ./layers { Layers }
 import ./wax { Wax }
@@ -15,7 +16,7 @@ pub view Postmark(number: Int, layers: Layers, place: Place? = none, is_tab_stop
   live is_open = place is not none and place == desk.open_place
 
   <button
-    id={if place is some(here) { desk.id_of(here) } else { desk.trail_id(number) }}
+    id={if place is some(here) { ids.postmark(here) } else { ids.trail_stop(number) }}
     class="postmark plain"
     class.selected={@whole is not none and @whole == desk.selected}
     aria-current={if @is_open { "true" }}

@@ -3,6 +3,7 @@ import extra/data_table
 import ../rules/town { Office, Seal, Stop }
 import ../state/desk
 import ../state/hints
+import ../state/ids
 import ./certificate { Certificate }
 import ./memo { MistakeMemo }
 import ./rule_editor { RuleEditor }
@@ -57,7 +58,7 @@ view RuleCell(stop: Stop) {
   live rule = desk.book.rule(stop)
 
   <button
-    id={desk.cell_id(stop)}
+    id={ids.cell(stop)}
     class="rule plain"
     class.printed={desk.is_printed(stop)}
     aria-label={describe_rule(stop, @rule, desk.is_printed(stop))}

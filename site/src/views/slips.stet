@@ -4,8 +4,10 @@ import ../rules/note { Place }
 import ../rules/pencil { Workings }
 import ../rules/slip { Slip }
 import ../rules/supposing { Supposition }
+import ../state/address
 import ../state/desk
 import ../state/hints
+import ../state/ids
 import ../state/post
 import ./layers { Layers }
 import ./memo { LeadMemo, NoLeadMemo, NoteMemo }
@@ -21,7 +23,7 @@ pub view Slips() {
       <p id="explained">"{@explained} of {desk.workings.size} explained"</p>
     </header>
     // A new case starts at the top of the pile.
-    <div class="pile" key={desk.docket.code()}>
+    <div class="pile" key={address.docket.code()}>
       for index, slip in desk.puzzle.slips key index {
         workings = desk.workings.get(index) else continue
         supposition = desk.suppositions.get(index) else continue
@@ -34,7 +36,7 @@ pub view Slips() {
 view SlipCard(number: Int, slip: Slip, workings: Workings, supposition: Supposition) {
   live lead = hints.lead_on(number - 1)
 
-  <article id="slip-{number}" class="slip" class.complaint={slip.fate is :circling(_)}>
+  <article id={ids.slip(number - 1)} class="slip" class.complaint={slip.fate is :circling(_)}>
     <header>
       <h3>
         <span class="serial">"No. {number}"</span>

@@ -2,6 +2,7 @@ import icons { Icon }
 import ../rules/journey { Letter }
 import ../rules/mark { Mark }
 import ../rules/town { Office, Seal, Stop }
+import ../state/address
 import ../state/desk
 import ../state/post
 import ./layers { Layers }
@@ -10,7 +11,7 @@ import ./words { describe_fate }
 
 pub view TestLetter() {
   <section class="counter paper" aria-label="Test letter">
-    <LetterForm key={desk.docket.code()}/>
+    <LetterForm key={address.docket.code()}/>
     if post.letter is some(letter) {
       <Tracking letter={letter}/>
     } else {

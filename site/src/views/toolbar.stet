@@ -1,5 +1,6 @@
 import icons { Icon }
 import widgets/dialog
+import ../state/address
 import ../state/desk
 import ../state/hints
 import ./cabinet { Cabinet }
@@ -14,7 +15,7 @@ pub view Toolbar() {
   <div class="toolbar">
     <button id="docket" aria-haspopup="dialog" on.click={@shows_cabinet = true}>
       <Icon name={icons.archive}/>
-      <span>{desk.docket.title()}</span>
+      <span>{address.docket.title()}</span>
       <Icon name={icons.chevron_down}/>
     </button>
     <button

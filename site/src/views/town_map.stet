@@ -3,6 +3,7 @@ import ../rules/book { Book }
 import ../rules/journey { send }
 import ../rules/town { Office, Stop }
 import ../state/desk
+import ../state/ids
 import ../state/post
 import ./buildings { Building }
 import ./wax { WaxShape }
@@ -38,7 +39,7 @@ view Tubes() {
 
 view Ministry(office: Office) {
   <g
-    id={desk.ministry_id(office)}
+    id={ids.ministry(office)}
     class="ministry"
     class.selected={desk.selected?.office == office}
     class.addressee={post.letter?.to == office}
