@@ -4,7 +4,7 @@ import widgets/tooltips
 import ./state/address
 import ./state/desk
 import ./state/keys
-import ./state/slips_size
+import ./state/scrolling
 import ./views/rule_book { RuleBook }
 import ./views/slips { Slips }
 import ./views/toolbar { Toolbar }
@@ -18,7 +18,7 @@ view Page() {
   <title>"{address.docket.title()} · Through Nine Ministries"</title>
   <div
     class="desk light"
-    style.--slips-height="{slips_size.height}px"
+    style.--slips-height="{scrolling.slips_height}px"
     on.keydown={keys.press(event)}
   >
     <Warnings/>

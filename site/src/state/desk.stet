@@ -11,29 +11,10 @@ import ../rules/supposing { suppose }
 import ../rules/town { Office, Seal, Stop }
 import ./address
 import ./archive
-import ./ids
+import ./editor
+import ./scrolling
 
 pub live file = archive.file_for(address.docket)
-
-// Where a rule was opened from. The trail is a test letter's.
-pub type Origin = book | slip(Place) | map | trail(number: Int) | memo
-
-// What's open for writing.
-type Opened = nothing | rule(Stop, from: Origin) | notes(Place)
-
-var opened = Opened.nothing
-pub live selected: Stop? = if @opened is :rule(stop, _) { stop } else { none }
-pub live selected_from: Place? = if @opened is :rule(_, :slip(place)) { place } else { none }
-pub live open_place: Place? = if @opened is :notes(place) { place } else { none }
-
-// The element that the player chose, to open it.
-pub live chosen_id: HtmlName? = match @opened {
-  :rule(stop, :book) => ids.cell(stop)
-  :rule(_, :slip(place)) | :notes(place) => ids.postmark(place)
-  :rule(stop, :map) => ids.ministry(stop.office)
-  :rule(_, :trail(number)) => ids.trail_stop(number)
-  :rule(_, :memo) | :nothing => none
-}
 
 // The part of a file that Undo covers.
 data Writing { entries: List<Entry> = [], notes: List<Jotting> = [] }
@@ -57,12 +38,6 @@ pub live suppositions =
 
 pub live has_notes = @notes.any(on_slip => on_slip.any(note => not note.is_blank()))
 
-task open_case {
-  restart on address.docket
-
-  close()
-}
-
 task watch_history {
   restart on address.docket, @writing
 
@@ -75,52 +50,6 @@ fn forget_stale_history() {
 }
 
 pub fn is_printed(stop: Stop) -> Bool { not @puzzle.printed.rule(stop).is_blank() }
-
-pub fn select(stop: Stop, from: Origin) {
-  @opened = :rule(stop, from)
-  show_chosen()
-}
-
-// Opens the stop's notes, and gives it the focus.
-pub fn go_to(place: Place) {
-  @opened = :notes(place)
-  Window.focus(ids.postmark(place))
-  show_chosen()
-}
-
-// The choices are pinned, so they're always in view, but they may have covered what was chosen.
-pub fn show_chosen() {
-  id = @chosen_id else return
-  if (@open_place else @selected_from) is some(place) {
-    show_on_slip(place.slip, id)
-  } else {
-    Window.scroll_into_view(id)
-  }
-}
-
-// A pile that goes sideways snaps back from a short scroll, so it's turned to the slip first.
-pub fn show_on_slip(slip: Int, id: Str) {
-  Window.scroll_into_view(ids.slip(slip))
-  Window.scroll_into_view(id)
-}
-
-// Closes the stop, and hands the focus back to it from its choices.
-pub fn leave(place: Place) {
-  close()
-  Window.focus(ids.postmark(place))
-}
-
-pub fn close() { @opened = :nothing }
-
-// Opens the office's first unfinished rule, or its next rule if one is open already.
-pub fn select_in(office: Office) {
-  if @selected is some(stop) and stop.office == office {
-    select(Stop { office, seal: Seal.all[(Int(stop.seal) + 1) % @book.seal_count] }, :map)
-  } else {
-    unfinished = @book.unfinished().first_where(stop => stop.office == office)
-    select(unfinished else Stop { office, seal: :red }, :map)
-  }
-}
 
 // `rewrite` is given the rule as it stands, which another tab may have changed since it was drawn.
 pub fn write(stop: Stop, rewrite: fn(Mark) -> Mark) {
@@ -154,28 +83,28 @@ fn revise(make_change: fn(edit Writing)) {
     newest.entries = draft.entries
     if @puzzle.is_solved_by(fill_in(@puzzle.printed, newest.entries)) {
       newest.close()
-      close()
+      editor.close()
       Window.focus("certificate")
-      Window.scroll_into_view("certificate")
+      scrolling.show_certificate()
     }
   })
 
   // The warning takes some of the screen.
-  if was_saved and archive.has_unsaved_work { show_chosen() }
+  if was_saved and archive.has_unsaved_work { scrolling.show_opener() }
 }
 
 pub fn write_office(office: Office?) {
-  stop = @selected else return
+  stop = editor.rule_for else return
   write(stop, rule => Mark { ..rule, office })
 }
 
 pub fn write_seal(seal: Seal?) {
-  stop = @selected else return
+  stop = editor.rule_for else return
   write(stop, rule => Mark { ..rule, seal })
 }
 
 pub fn erase() {
-  stop = @selected else return
+  stop = editor.rule_for else return
   write(stop, _ => Mark {})
 }
 

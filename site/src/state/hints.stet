@@ -5,6 +5,8 @@ import ../rules/note { Place, is_wrong }
 import ./address
 import ./archive
 import ./desk
+import ./editor
+import ./scrolling
 
 pub var hint: Hint? = none
 pub var is_spelled_out = false
@@ -53,18 +55,18 @@ fn spell_out() {
 fn show() {
   match @hint else return {
     :mistake(stop) => {
-      desk.select(stop, :memo)
-      Window.scroll_into_view("memo")
+      editor.open_rule(stop, :memo)
+      scrolling.show_memo_by_book()
     }
     :wrong_note(place) => {
-      desk.go_to(place)
-      desk.show_on_slip(place.slip, "memo")
+      editor.open_notes(place)
+      scrolling.show_memo_on(place.slip)
     }
     :lead(lead) => {
-      if @is_spelled_out { desk.select(lead.finding.stop, :memo) }
-      desk.show_on_slip(lead.slip, "memo")
+      if @is_spelled_out { editor.open_rule(lead.finding.stop, :memo) }
+      scrolling.show_memo_on(lead.slip)
     }
-    :no_lead(slip) => desk.show_on_slip(slip, "memo")
+    :no_lead(slip) => scrolling.show_memo_on(slip)
   }
 }
 

@@ -5,6 +5,7 @@ import widgets/toasts
 import ../rules/note { Place }
 import ../rules/town { Office, Seal, Stop }
 import ./desk
+import ./editor
 import ./hints
 import ./ids
 
@@ -35,14 +36,14 @@ live for_writing: List<Command<Action>> = [
 var listener = Listener()
 
 pub fn press(event: KeyEvent) {
-  is_writing = desk.selected is not none or desk.open_place is not none
+  is_writing = editor.rule_for is not none or editor.notes_for is not none
   commands = if is_writing { @general + @for_writing } else { @general }
   if @listener.press(event, commands) is some(action) { return run(action) }
   direction = arrow(event) else return
-  if desk.open_place is some(place) {
+  if editor.notes_for is some(place) {
     event.prevent_default()
     move_on_slips(place, direction)
-  } else if desk.selected is some(stop) {
+  } else if editor.rule_for is some(stop) {
     event.prevent_default()
     move_in_book(stop, direction)
   }
@@ -50,7 +51,7 @@ pub fn press(event: KeyEvent) {
 
 // The arrows go on from the stop that has the focus, unless it has just opened its rule.
 pub fn press_at(place: Place, event: KeyEvent) {
-  if desk.selected_from == place { return }
+  if editor.rule_opened_at == place { return }
   direction = arrow(event) else return
   event.prevent_default()
   event.stop_propagation()
@@ -58,15 +59,15 @@ pub fn press_at(place: Place, event: KeyEvent) {
 }
 
 fn run(action: Action) {
-  match (action, desk.open_place) {
+  match (action, editor.notes_for) {
     (:office(office), some(place)) => desk.choose(place, :office(office))
     (:office(office), none) => send_to(office)
     (:seal(seal), some(place)) => desk.choose(place, :seal(seal))
     (:seal(seal), none) => desk.write_seal(seal)
     (:erase, some(place)) => desk.clear_stop(place)
     (:erase, none) => desk.erase()
-    (:close, some(place)) => desk.leave(place)
-    (:close, none) => desk.close()
+    (:close, some(place)) => editor.close_notes(place)
+    (:close, none) => editor.close()
     (:undo, _) => desk.undo()
     (:redo, _) => desk.redo()
     (:hint, _) => hints.ask()
@@ -74,7 +75,7 @@ fn run(action: Action) {
 }
 
 fn send_to(office: Office) {
-  from = desk.selected?.office else return
+  from = editor.rule_for?.office else return
   if from.is_beside(office) {
     desk.write_office(office)
   } else {
@@ -95,7 +96,7 @@ fn move_in_book(stop: Stop, direction: Move) {
   cell = Cell { line: Int(stop.office), column: Int(stop.seal) }.after(direction, last, 1)
   target = Stop { office: Office.all[cell.line], seal: Seal.all[cell.column] }
   Window.focus(ids.cell(target))
-  desk.select(target, :book)
+  editor.open_rule(target, :book)
 }
 
 // Going to a shorter slip can land on its last stop.
@@ -103,5 +104,8 @@ fn move_on_slips(place: Place, direction: Move) {
   slips = desk.puzzle.slips
   last = Cell { line: slips.size - 1, column: slips[place.slip].marks.size - 1 }
   cell = Cell { line: place.slip, column: place.position }.after(direction, last, 1)
-  desk.go_to(Place { slip: cell.line, position: min(cell.column, slips[cell.line].marks.size - 1) })
+  editor.open_notes(Place {
+    slip: cell.line,
+    position: min(cell.column, slips[cell.line].marks.size - 1),
+  })
 }

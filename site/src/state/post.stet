@@ -3,6 +3,7 @@ import ../rules/journey { Fate, Letter, send }
 import ../rules/town { Stop }
 import ./address
 import ./desk
+import ./scrolling
 
 pub const hop_time = 700ms
 
@@ -32,10 +33,7 @@ pub fn dispatch(posted: Letter) {
   recall()
   @letter = posted
   @postings += 1
-
-  // If they don't both fit, the map gives way.
-  Window.scroll_into_view("map")
-  Window.scroll_into_view("report")
+  scrolling.show_report()
 }
 
 pub fn recall() {

@@ -2,6 +2,7 @@ import icons { Icon }
 import ../rules/note { Choice, Place }
 import ../rules/town { Office }
 import ../state/desk
+import ../state/editor
 import ./wax { Wax }
 
 pub view NoteEditor(place: Place) {
@@ -24,7 +25,11 @@ pub view NoteEditor(place: Place) {
       >
         "Clear slip"
       </button>
-      <button class="ghost small icon" aria-label="Close the stop" on.click={desk.leave(place)}>
+      <button
+        class="ghost small icon"
+        aria-label="Close the stop"
+        on.click={editor.close_notes(place)}
+      >
         <Icon name={icons.x}/>
       </button>
     </header>

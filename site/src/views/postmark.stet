@@ -1,5 +1,5 @@
 import ../rules/note { Place }
-import ../state/desk
+import ../state/editor
 import ../state/ids
 import ../state/keys
 import ./layers { Layers }
@@ -13,21 +13,21 @@ const max_initials = 4
 // letter's stops have no `place`.
 pub view Postmark(number: Int, layers: Layers, place: Place? = none, is_tab_stop: Bool = false) {
   live whole = layers.supposed.stop()
-  live is_open = place is not none and place == desk.open_place
+  live is_open = place is not none and place == editor.notes_for
 
   <button
     id={if place is some(here) { ids.postmark(here) } else { ids.trail_stop(number) }}
     class="postmark plain"
-    class.selected={@whole is not none and @whole == desk.selected}
+    class.selected={@whole is not none and @whole == editor.rule_for}
     aria-current={if @is_open { "true" }}
     aria-label={describe_stop(number, layers)}
     tabindex={if is_tab_stop { 0 } else { -1 }}
     on.keydown={if place is some(here) { keys.press_at(here, event) }}
     on.click={
       if @whole is some(stop) {
-        desk.select(stop, if place is some(here) { :slip(here) } else { :trail(number) })
+        editor.open_rule(stop, if place is some(here) { :slip(here) } else { :trail(number) })
       } else if place is some(here) {
-        desk.go_to(here)
+        editor.open_notes(here)
       }
     }
   >

@@ -2,6 +2,7 @@ import fields
 import extra/data_table
 import ../rules/town { Office, Seal, Stop }
 import ../state/desk
+import ../state/editor
 import ../state/hints
 import ../state/ids
 import ./certificate { Certificate }
@@ -62,9 +63,9 @@ view RuleCell(stop: Stop) {
     class="rule plain"
     class.printed={desk.is_printed(stop)}
     aria-label={describe_rule(stop, @rule, desk.is_printed(stop))}
-    aria-pressed={desk.selected == stop}
-    tabindex={if stop == (desk.selected else first_cell) { 0 } else { -1 }}
-    on.click={desk.select(stop, :book)}
+    aria-pressed={editor.rule_for == stop}
+    tabindex={if stop == (editor.rule_for else first_cell) { 0 } else { -1 }}
+    on.click={editor.open_rule(stop, :book)}
   >
     if not @rule.is_blank() {
       <span class="destination">

@@ -1,12 +1,13 @@
 import icons { Icon }
 import ../rules/town { Stop }
 import ../state/desk
+import ../state/editor
 import ./note_editor { NoteEditor }
 import ./wax { Wax }
 import ./words { arrow }
 
 pub view RuleEditor() {
-  if desk.selected is some(stop) {
+  if editor.rule_for is some(stop) {
     <section class="editor paper" aria-label="The open rule">
       <header>
         <Wax seal={stop.seal}/>
@@ -22,22 +23,22 @@ pub view RuleEditor() {
             <Icon name={icons.eraser}/>"Erase"
           </button>
         }
-        if desk.selected_from is some(place) and desk.takes_notes(place) {
+        if editor.rule_opened_at is some(place) and desk.takes_notes(place) {
           <button
             class="ghost small"
             aria-label="Notes on stop {place.position + 1}"
-            on.click={desk.go_to(place)}
+            on.click={editor.open_notes(place)}
           >
             <Icon name={icons.sticky_note}/>"Notes"
           </button>
         }
-        <button class="ghost small icon" aria-label="Close the rule" on.click={desk.close()}>
+        <button class="ghost small icon" aria-label="Close the rule" on.click={editor.close()}>
           <Icon name={icons.x}/>
         </button>
       </header>
       <Choices stop={stop}/>
     </section>
-  } else if desk.open_place is some(place) {
+  } else if editor.notes_for is some(place) {
     <NoteEditor place={place}/>
   } else if not desk.is_solved {
     <p class="prompt">

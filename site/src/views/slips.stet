@@ -6,6 +6,7 @@ import ../rules/slip { Slip }
 import ../rules/supposing { Supposition }
 import ../state/address
 import ../state/desk
+import ../state/editor
 import ../state/hints
 import ../state/ids
 import ../state/post
@@ -92,7 +93,7 @@ view HintButton(number: Int) {
 
 view Route(index: Int, slip: Slip, workings: Workings, supposition: Supposition, hinted: Finding?) {
   // Tab stops once on each slip, at its open stop or else its first gap. The arrows reach the rest.
-  live tab_stop = if desk.open_place is some(open) and open.slip == index {
+  live tab_stop = if editor.notes_for is some(open) and open.slip == index {
     open.position
   } else {
     slip.marks.find_where(mark => mark.stop() is none) else 0

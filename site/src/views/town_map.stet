@@ -3,6 +3,7 @@ import ../rules/book { Book }
 import ../rules/journey { send }
 import ../rules/town { Office, Stop }
 import ../state/desk
+import ../state/editor
 import ../state/ids
 import ../state/post
 import ./buildings { Building }
@@ -41,15 +42,15 @@ view Ministry(office: Office) {
   <g
     id={ids.ministry(office)}
     class="ministry"
-    class.selected={desk.selected?.office == office}
+    class.selected={editor.rule_for?.office == office}
     class.addressee={post.letter?.to == office}
     transform="translate({center_x(office)} {center_y(office)})"
     role="button"
     tabindex="0"
     aria-label="Ministry of {office.title}"
-    on.click={desk.select_in(office)}
-    on.keydown.enter={desk.select_in(office)}
-    on.keydown.space.prevent={desk.select_in(office)}
+    on.click={editor.open_rule_in(office)}
+    on.keydown.enter={editor.open_rule_in(office)}
+    on.keydown.space.prevent={editor.open_rule_in(office)}
   >
     <rect class="plot" x="-49" y="-51" width="98" height="102" rx="12"/>
     <g transform="translate(0 -1)"><Building office={office}/></g>
@@ -82,7 +83,7 @@ view RuleArrow(stop: Stop) {
   <g
     id="arrow-{stop.office.name}-{stop.seal.name}"
     class="arrow"
-    class.selected={desk.selected == stop}
+    class.selected={editor.rule_for == stop}
     class.faded={post.letter is not none and not post.rules_used.has(stop)}
     transform="translate({center_x(stop.office)} {center_y(stop.office)}) rotate({heading(stop.office, to)}) translate(0 {offset})"
   >
