@@ -2,8 +2,8 @@ import widgets/dialog
 import widgets/toasts
 import widgets/tooltips
 import ./state/address
-import ./state/desk
 import ./state/keys
+import ./state/moves
 import ./state/scrolling
 import ./views/rule_book { RuleBook }
 import ./views/slips { Slips }
@@ -12,7 +12,7 @@ import ./views/town { Town }
 import ./views/warnings { Warnings }
 
 // Start over never runs without asking first.
-claim before desk.start_over() { dialog.confirm returned true }
+claim before moves.start_over() { dialog.confirm returned true }
 
 view Page() {
   <title>"{address.docket.title()} · Through Nine Ministries"</title>

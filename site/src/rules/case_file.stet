@@ -54,7 +54,7 @@ pub fn CaseFile.count_hint(edit self, puzzle: Puzzle) {
 }
 
 // No later hint counts, so the second copy of the entries and the notes can go.
-pub fn CaseFile.close(edit self) {
+pub fn CaseFile.stamp_closed(edit self) {
   @is_closed = true
   @hinted_at = none
   @hinted_jottings = []
@@ -96,7 +96,7 @@ pub fn CaseFile.merge(edit self, base: CaseFile, theirs: CaseFile, puzzle: Puzzl
   if not are_same_notes(theirs.jottings, base.jottings, puzzle) { @jottings = theirs.jottings }
   if theirs.is_closed {
     @hints_taken = theirs.hints_taken
-    @close()
+    @stamp_closed()
   } else if not @is_closed {
     @merge_hints(base, theirs, puzzle)
   }

@@ -73,8 +73,8 @@ fn draw_shortlist<T: Copy + Equal>(all: [T], truth: T, is_wild: Bool, edit rng: 
   }
 }
 
-// Notes don't fit wherever the slip would be disputed if its supposed halves had been recorded. This
-// takes that literally: it records them on a copy of the slip, and asks for its stamp.
+// Notes don't fit wherever the slip would be disputed if its supposed halves had been recorded.
+// This takes that literally: it records them on a copy of the slip, and asks for its stamp.
 fn dispute_if_recorded(slip: Slip, book: Book, marks: [Mark]) -> Clash? {
   penciled = work_through(slip, book).marks
   var recorded = copy slip.marks

@@ -6,6 +6,7 @@ import ./address
 import ./archive
 import ./desk
 import ./editor
+import ./moves
 import ./scrolling
 
 pub var hint: Hint? = none
@@ -31,7 +32,7 @@ pub fn ask() {
 
 pub fn ask_about(slip: Size) {
   // Rules and notes are only changed through the archive, and counting a hint leaves them alone.
-  claim never uses archive.change except [desk.count_hint]
+  claim never uses archive.change except [count_hint]
 
   if lead_on(slip) is none {
     give(hint_for_slip(desk.puzzle, desk.book, desk.file.jottings, slip))
@@ -43,8 +44,12 @@ pub fn ask_about(slip: Size) {
 fn give(take new_hint: Hint) {
   @hint = new_hint
   @is_spelled_out = false
-  desk.count_hint()
+  count_hint()
   show()
+}
+
+fn count_hint() {
+  archive.change(address.docket, file => file.count_hint(desk.puzzle))
 }
 
 fn spell_out() {
@@ -72,9 +77,9 @@ fn show() {
 
 pub fn follow() {
   match @hint else return {
-    :mistake(stop) => desk.write(stop, _ => Mark {})
-    :wrong_note(place) => desk.clear_stop(place)
-    :lead(lead) => desk.write(lead.finding.stop, rule => rule.filled_from(lead.finding.rule))
+    :mistake(stop) => moves.write_rule(stop, _ => Mark {})
+    :wrong_note(place) => moves.clear_stop(place)
+    :lead(lead) => moves.write_rule(lead.finding.stop, rule => rule.filled_from(lead.finding.rule))
     :no_lead(_) => {}
   }
 }

@@ -8,6 +8,7 @@ import ./desk
 import ./editor
 import ./hints
 import ./ids
+import ./moves
 
 type Action = office(Office) | seal(Seal) | erase | close | undo | redo | hint
 
@@ -60,16 +61,16 @@ pub fn press_at(place: Place, event: KeyEvent) {
 
 fn run(action: Action) {
   match (action, editor.notes_for) {
-    (:office(office), some(place)) => desk.choose(place, :office(office))
+    (:office(office), some(place)) => moves.toggle_shortlisted(place, :office(office))
     (:office(office), none) => send_to(office)
-    (:seal(seal), some(place)) => desk.choose(place, :seal(seal))
-    (:seal(seal), none) => desk.write_seal(seal)
-    (:erase, some(place)) => desk.clear_stop(place)
-    (:erase, none) => desk.erase()
+    (:seal(seal), some(place)) => moves.toggle_shortlisted(place, :seal(seal))
+    (:seal(seal), none) => moves.write_seal(seal)
+    (:erase, some(place)) => moves.clear_stop(place)
+    (:erase, none) => moves.erase_rule()
     (:close, some(place)) => editor.close_notes(place)
     (:close, none) => editor.close()
-    (:undo, _) => desk.undo()
-    (:redo, _) => desk.redo()
+    (:undo, _) => moves.undo()
+    (:redo, _) => moves.redo()
     (:hint, _) => hints.ask()
   }
 }
@@ -77,7 +78,7 @@ fn run(action: Action) {
 fn send_to(office: Office) {
   from = editor.rule_for?.office else return
   if from.is_beside(office) {
-    desk.write_office(office)
+    moves.write_office(office)
   } else {
     toasts.show("No tube runs from {from.title} to {office.title}.")
   }

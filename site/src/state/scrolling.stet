@@ -1,6 +1,7 @@
 // Brings what the player has just opened or asked for into view. This says what to scroll to, and
 // when. The style sheets say what's pinned in each layout, and how far to keep clear of it.
 import page { Rect }
+import ./archive
 import ./editor
 import ./ids
 
@@ -31,6 +32,13 @@ pub fn show_report() {
 }
 
 pub fn show_certificate() { Window.scroll_into_view("certificate") }
+
+// Makes the move. If that brings up the bar about unsaved work, the page has been pushed down.
+pub fn allow_for_warning(make_move: fn()) {
+  had_warning = archive.has_unsaved_work
+  make_move()
+  if archive.has_unsaved_work and not had_warning { show_opener() }
+}
 
 // In one column the slips are above the book, and may be pinned there. They grow with notes, a memo
 // or a dispute, so they're measured, and the styles get that as --slips-height.

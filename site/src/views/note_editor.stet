@@ -3,6 +3,7 @@ import ../rules/note { Choice, Place }
 import ../rules/town { Office }
 import ../state/desk
 import ../state/editor
+import ../state/moves
 import ./wax { Wax }
 
 pub view NoteEditor(place: Place) {
@@ -14,14 +15,14 @@ pub view NoteEditor(place: Place) {
       <button
         class="ghost small"
         disabled={@shown.get(place.position)?.is_blank() else true}
-        on.click={desk.clear_stop(place)}
+        on.click={moves.clear_stop(place)}
       >
         "Clear stop"
       </button>
       <button
         class="ghost small"
         disabled={@shown.all(note => note.is_blank())}
-        on.click={desk.clear_slip(place.slip)}
+        on.click={moves.clear_slip(place.slip)}
       >
         "Clear slip"
       </button>
@@ -68,8 +69,8 @@ view Candidate(place: Place, choice: Choice, name: Str, children: view()) {
   <button
     aria-label="Shortlist {name}"
     aria-pressed={desk.note_on(place).has(choice)}
-    disabled={not desk.offers(place, choice)}
-    on.click={desk.choose(place, choice)}
+    disabled={not desk.can_shortlist(place, choice)}
+    on.click={moves.toggle_shortlisted(place, choice)}
   >
     children()
   </button>

@@ -2,6 +2,7 @@ import icons { Icon }
 import ../rules/town { Stop }
 import ../state/desk
 import ../state/editor
+import ../state/moves
 import ./note_editor { NoteEditor }
 import ./wax { Wax }
 import ./words { arrow }
@@ -18,7 +19,7 @@ pub view RuleEditor() {
           <button
             class="ghost small"
             disabled={desk.book.rule(stop).is_blank()}
-            on.click={desk.erase()}
+            on.click={moves.erase_rule()}
           >
             <Icon name={icons.eraser}/>"Erase"
           </button>
@@ -60,7 +61,7 @@ view Choices(stop: Stop) {
         aria-label="Send to {office.title}"
         aria-pressed={@rule.office == office}
         disabled={desk.is_printed(stop)}
-        on.click={desk.write_office(if @rule.office == office { none } else { office })}
+        on.click={moves.write_office(if @rule.office == office { none } else { office })}
       >
         <span class="arrow">{arrow(stop.office, office)}</span>
         {office.title}
@@ -74,7 +75,7 @@ view Choices(stop: Stop) {
         aria-label="Reseal in {seal.name}"
         aria-pressed={@rule.seal == seal}
         disabled={desk.is_printed(stop)}
-        on.click={desk.write_seal(if @rule.seal == seal { none } else { seal })}
+        on.click={moves.write_seal(if @rule.seal == seal { none } else { seal })}
       >
         <Wax seal={seal}/>
         {seal.title}

@@ -3,6 +3,8 @@ import widgets/dialog
 import ../state/address
 import ../state/desk
 import ../state/hints
+import ../state/history
+import ../state/moves
 import ./cabinet { Cabinet }
 import ./help { Help }
 
@@ -22,8 +24,8 @@ pub view Toolbar() {
       class="icon"
       aria-label="Undo"
       data-tip="Undo"
-      disabled={not desk.can_undo}
-      on.click={desk.undo()}
+      disabled={not history.can_undo}
+      on.click={moves.undo()}
     >
       <Icon name={icons.undo_2}/>
     </button>
@@ -31,8 +33,8 @@ pub view Toolbar() {
       class="icon"
       aria-label="Redo"
       data-tip="Redo"
-      disabled={not desk.can_redo}
-      on.click={desk.redo()}
+      disabled={not history.can_redo}
+      on.click={moves.redo()}
     >
       <Icon name={icons.redo_2}/>
     </button>
@@ -65,5 +67,5 @@ action start_over() {
     is_destructive: true,
   )
 
-  if is_sure { desk.start_over() }
+  if is_sure { moves.start_over() }
 }

@@ -1,6 +1,8 @@
 import random { Rng }
 import test_tabs { BrowserTab, open_tab, wait }
 import ../playing { cell, open_stop, postmark, rule_in_book, take_notes, write_rules }
+import ../rules/mark { Mark }
+import ../rules/town { Office, Seal }
 
 with test_tabs
 
