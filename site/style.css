@@ -1,4 +1,5 @@
 @import "stet/look";
+@import "./scrolling.css";
 
 @palette { color: #8f2a24; gray: warm }
 
@@ -33,29 +34,6 @@
 
 html { background: var(--desk) }
 
-/* Whatever is pinned to the top, or scrolled to it, keeps below the warnings. */
-:root { --warning-height: 2rem; --warnings-room: 0px; scroll-padding-top: calc(var(--warnings-room) + 0.25rem) }
-:root:has(#warnings > p) { --warnings-room: var(--warning-height) }
-:root:has(#warnings > p + p) { --warnings-room: calc(2 * var(--warning-height)) }
-
-@media screen {
-  dialog { top: var(--warnings-room); max-height: calc(100% - var(--warnings-room) - 2.25rem) }
-}
-
-/* Whatever is scrolled into view has to clear the open rule or stop, which is pinned to the bottom. */
-html { --editor-room: 0.5rem }
-html:has(.editor) { --editor-room: 10.5rem }
-html:has(#open-stop) { --editor-room: 12rem }
-
-@media (width < 1180px) {
-  html { scroll-padding-bottom: var(--editor-room) }
-}
-
-/* It also has to clear the slips, where they're pinned to the top. */
-@media (width < 760px) and (height >= 700px) {
-  .slips ~ * :is(a, button, select, [tabindex], #map, #report, #memo) { scroll-margin-top: var(--slips-height) }
-}
-
 body {
   min-height: 100dvh;
   color: var(--ink);
@@ -86,13 +64,7 @@ body {
   p { margin: 0; font-style: italic }
 }
 
-/* The bottom of the screen is for the open rule, and a test letter's report. */
-.toasts { --toasts-inset: var(--warnings-room) auto auto 0.6rem; width: fit-content; max-width: calc(100vw - 1.2rem) }
-
-/* A toast is over the slips' heading or the title, except here, where anything may be under it. */
-@media (width < 760px) and (height < 700px) {
-  html:has(.toast) { scroll-padding-top: calc(var(--warnings-room) + 3.75rem) }
-}
+.toasts { width: fit-content; max-width: calc(100vw - 1.2rem) }
 
 dialog {
   color: var(--ink);
@@ -126,7 +98,7 @@ dialog {
   *, ::before, ::after { animation: none !important; transition: none !important }
 }
 
-/* The open rule and the open stop take turns in one place. */
+/* The open rule and the open stop take turns in one place, which scrolling.css pins and keeps room for. */
 .editor {
   display: grid;
   grid-template-columns: minmax(0, 1fr);
@@ -164,21 +136,12 @@ dialog {
 
 @media (width < 760px) {
   .editor {
-    position: fixed;
-    inset: auto 0 0;
-    z-index: 10;
     padding-bottom: max(0.7rem, env(safe-area-inset-bottom));
     border-radius: 10px 10px 0 0;
     box-shadow: 0 -4px 18px #0008;
   }
 }
 
-/* Until there's room for the map beside the book, the open rule stays in view as the page scrolls. */
 @media (760px <= width < 1180px) {
-  .editor { position: fixed; inset: auto 1.25rem 0.6rem calc(50% + 0.5rem); z-index: 10; box-shadow: 0 0 18px #000a }
-}
-
-/* With three columns it follows the book, but goes no lower than the bottom of the window. */
-@media (width >= 1180px) {
-  .editor { position: sticky; bottom: -0.5rem; z-index: 10 }
+  .editor { box-shadow: 0 0 18px #000a }
 }

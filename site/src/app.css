@@ -1,4 +1,4 @@
-.desk { max-width: 98rem; margin: 0 auto; padding-top: var(--warnings-room); color: var(--ink); background: none }
+.desk { max-width: 98rem; margin: 0 auto; color: var(--ink); background: none }
 
 .masthead {
   display: flex;
@@ -16,18 +16,18 @@
   p { margin: 0; color: var(--on-desk-soft); font-style: italic; line-height: 1.25 }
 }
 
-main { display: grid; gap: 1.25rem; padding: 0 1.25rem 1.25rem }
+/* The three layouts. scrolling.css says what each one pins, and what scrolls. */
+main { display: grid; gap: 1.25rem; padding-inline: 1.25rem }
 
-/* On a phone the open rule is pinned to the bottom of the screen, so the page leaves room for it. */
 @media (width < 760px) {
   .masthead { margin-inline: 0.6rem }
   .masthead h1 { font-size: 1.4rem }
   .desk { background: var(--desk) }
-  main { padding: 0 0.6rem 12rem }
+  main { padding-inline: 0.6rem }
 }
 
 @media (760px <= width < 1180px) {
-  main { grid-template-columns: repeat(2, minmax(0, 1fr)); grid-template-rows: auto 1fr; gap: 1rem; padding-bottom: 12rem }
+  main { grid-template-columns: repeat(2, minmax(0, 1fr)); grid-template-rows: auto 1fr; gap: 1rem }
   main > :global(:first-child) { grid-row: span 2 }
 }
 
@@ -35,13 +35,11 @@ main { display: grid; gap: 1.25rem; padding: 0 1.25rem 1.25rem }
 @media (width >= 1180px) {
   .desk { display: grid; grid-template-rows: auto minmax(0, 1fr); height: 100dvh }
 
-  main { grid-template-columns: minmax(0, 1.08fr) repeat(2, minmax(0, 1fr)); gap: 0; padding: 0 0.6rem }
+  main { grid-template-columns: minmax(0, 1.08fr) repeat(2, minmax(0, 1fr)); gap: 0; padding-inline: 0.6rem }
 
   main > :global(*) {
     grid-auto-rows: max-content;
     padding: 0 0.65rem 1rem;
-    overflow: hidden auto;
-    scroll-padding-block: 0.25rem;
     scrollbar-color: var(--brass-dark) #0000;
     scrollbar-width: thin;
   }

@@ -1,5 +1,5 @@
 // Brings what the player has just opened or asked for into view. This says what to scroll to, and
-// when. The style sheets say what's pinned in each layout, and how far to keep clear of it.
+// when. site/scrolling.css says what each layout pins, and how far to keep clear of that.
 import page { Rect }
 import ./archive
 import ./editor
@@ -41,7 +41,7 @@ pub fn allow_for_warning(make_move: fn()) {
 }
 
 // In one column the slips are above the book, and may be pinned there. They grow with notes, a memo
-// or a dispute, so they're measured, and the styles get that as --slips-height.
+// or a dispute, so they're measured, and scrolling.css gets that as --slips-height.
 const one_column = "(width < 760px)"
 
 var is_one_column = false

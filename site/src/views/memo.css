@@ -7,7 +7,6 @@
   background: #d9ecf7;
   box-shadow: 0 2px 5px #0004;
   rotate: -0.4deg;
-  scroll-margin: 7rem 1rem 1rem;
 
   p { flex: 1; margin: 0; line-height: 1.25 }
   button { flex: none }

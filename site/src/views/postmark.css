@@ -1,8 +1,5 @@
 .postmark { container-type: inline-size; display: block; width: 100%; min-height: 0; padding: 0; border: 0; background: none; opacity: 1 }
 
-/* A stop is scrolled into view with its slip's heading, and room for its notes and a warning. */
-.postmark { scroll-margin-block: 2.5rem 4rem }
-
 .face {
   --wax-size: 1.45rem;
   position: relative;

@@ -47,7 +47,6 @@ th:first-child .heading { justify-content: start; color: var(--ink-soft); font-s
 @media (width >= 1180px) {
   .panel { display: flex; flex-direction: column }
   .panel > :global(*) { flex: none }
-  .rule, .panel > :global(#memo) { scroll-margin-bottom: var(--editor-room) }
 }
 
 @media (width < 420px) {

@@ -9,23 +9,11 @@
 
   .pile {
     grid-auto-flow: column;
-    grid-auto-columns: min(96%, 26rem);
+    grid-auto-columns: min(96%, var(--max-slip-width));
     align-items: start;
     gap: 0.4rem;
     padding-inline: 0.6rem;
-    scroll-snap-type: x mandatory;
   }
-
-  /* With its margins a slip is nearly as wide as the pile, so scrolling it into view centers it. */
-  .slip { scroll-snap-align: center; scroll-margin-inline: max(0px, 50vw - 14rem) }
-}
-
-@media (width < 760px) and (height >= 700px) {
-  .slips { position: sticky; top: var(--warnings-room); z-index: 5; background: var(--desk) }
-}
-
-@media (760px <= width < 1180px) {
-  .slips { position: sticky; top: calc(var(--warnings-room) + 0.5rem); max-height: calc(100dvh - var(--warnings-room) - 1rem) }
 }
 
 .slip {

@@ -8,6 +8,10 @@ form button { align-self: end; padding-inline: 0.6rem }
 #trail { display: grid; grid-template-columns: repeat(auto-fill, minmax(2.3rem, 1fr)); grid-auto-rows: 1fr; gap: 0.3rem }
 
 #report { display: grid; grid-template-columns: minmax(0, 1fr) auto; align-items: center; gap: 0.5rem }
+
+/* The last words of the report lie hidden under the words so far. So it has its full height when Test
+   scrolls to it, and can't grow out of view when the letter stops. */
 #report::before { content: attr(data-ending); visibility: hidden }
 #report::before, #fate { grid-area: 1 / 1; margin: 0; line-height: 1.25 }
+
 .caption { margin: 0; color: var(--ink-soft); font-style: italic; line-height: 1.25 }

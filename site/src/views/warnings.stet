@@ -4,6 +4,8 @@ import icons { Icon }
 import ../state/archive
 
 pub view Warnings() {
+  // `show_above_modals` needs the popover to be its parent's only child. This parent has no box, so
+  // it takes no row of the desk's grid.
   <div style.display="contents">
     <div
       id="warnings"
